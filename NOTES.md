@@ -1,0 +1,22 @@
+# Notes
+
+## Open questions
+SPEC.md is a short brief, so these were decided here.
+- **Which crocodile may shift?** Only one that's uncounted, hasn't shifted before, and is out of
+  the deer's reach. If they could also dodge from under her feet, she'd lose most rivers however
+  well she played.
+- **What is "back into line"?** Back to the spot where that crocodile began, if it's free.
+- **Which routes "survive"?** Those on the river as it lies now. An order or a shift can bring
+  routes back, so "where the last one was lost" is the latest move that took them from some to none.
+- **Does the game stop when no route is left?** No. It goes on until she can't move, so that the
+  ending has something to reveal.
+
+## Rules that must always hold
+1. No crocodile is counted twice.
+2. The deer wins only by reaching the far bank with all of them counted.
+3. Every starting river has a complete route.
+4. A hint never offers a hop that already leaves no complete route.
+5. The routes that the computer shows are the ones that really survive, and the ending blames the
+   move that really lost the last one.
+6. Nobody cheats: each shift costs patience, each order is used up, a counted crocodile never
+   moves, and no two share a spot.
