@@ -1,0 +1,104 @@
+// Where the crocodiles lie, and which hops that allows. Row 0 is beside the near bank.
+
+pub const max_crocodiles = 12
+const max_side = 5
+
+pub type Side = Int where 1 <= it <= max_side
+pub type Coordinate = Int where 0 <= it < max_side
+pub data Spot { row: Coordinate, column: Coordinate }
+
+// A crocodile's position in `River.spots`.
+pub type Crocodile = Int where 0 <= it < max_crocodiles
+
+pub table Direction | rows: Int | columns: Int {
+  up                | 1         | 0
+  down              | -1        | 0
+  left              | 0         | -1
+  right             | 0         | 1
+}
+
+pub type River {
+  pub readonly rows: Side,
+  pub readonly columns: Side,
+  pub readonly spots: List<Spot>,
+}
+  claim 1 <= @spots.size <= max_crocodiles
+  claim every spot in @spots { spot.row < @rows and spot.column < @columns }
+  // No two crocodiles share a spot.
+  claim every i in 0..@spots.size {
+    every j in 0..i { @spots[i] != @spots[j] }
+  }
+
+// Returns none if there are no crocodiles or too many, or one is on land or on top of another.
+pub fn River.of(rows: Side, columns: Side, spots: [Spot]) -> River? {
+  if not (1 <= spots.size <= max_crocodiles) { return none }
+  if spots.any(spot => spot.row >= rows or spot.column >= columns) { return none }
+  for i, spot in spots {
+    if spots[..i].has(spot) { return none }
+  }
+
+  River { rows, columns, spots }
+}
+
+pub fn River.crocodile_count(self) -> Size { @spots.size }
+
+pub fn River.is_open_water(self, spot: Spot) -> Bool {
+  spot.row < @rows and spot.column < @columns and not @spots.has(spot)
+}
+
+// Returns the next spot in that direction, or none at the river's edge.
+pub fn River.beside(self, spot: Spot, direction: Direction) -> Spot? {
+  row = spot.row + direction.rows
+  column = spot.column + direction.columns
+  if 0 <= row < @rows and 0 <= column < @columns { Spot { row, column } } else { none }
+}
+
+pub fn River.move(edit self, crocodile: Crocodile, to: Spot) {
+  require crocodile < @spots.size and @is_open_water(to)
+  claim @spots == (old @spots).with_item_at(crocodile, to)
+  claim @rows == old @rows and @columns == old @columns
+
+  @spots[crocodile] = to
+}
+
+// Says whether the deer is one hop from this crocodile, after stepping on those in `path`.
+pub fn River.is_in_reach(self, path: [Crocodile], crocodile: Crocodile) -> Bool {
+  to = @spots[crocodile]
+  last = path.last() else return to.row == 0
+  from = @spots[last]
+  (from.row - to.row).abs() <= 1 and (from.column - to.column).abs() <= 1
+}
+
+// Says whether the deer is one hop from the far bank, after stepping on those in `path`.
+pub fn River.is_bank_in_reach(self, path: [Crocodile]) -> Bool {
+  path.last() is some(last) and @spots[last].row == @rows - 1
+}
+
+// The terms below say what a route is. They're only for claims, and share no code with the game.
+
+pub spec fn touch(a: Spot, b: Spot) -> Bool {
+  -1 <= a.row - b.row <= 1 and -1 <= a.column - b.column <= 1
+}
+
+pub spec fn has_no_repeats(path: [Crocodile]) -> Bool {
+  every i in 0..path.size {
+    every j in 0..i { path[i] != path[j] }
+  }
+}
+
+// A walk leaves the near bank and goes from back to touching back, never the same one twice.
+pub spec fn is_walk(river: River, path: [Crocodile]) -> Bool {
+  path.size <= river.spots.size
+    and (every crocodile in path { crocodile < river.spots.size })
+    and has_no_repeats(path)
+    and (path.size == 0 or river.spots[path[0]].row == 0)
+    and every i in 1..path.size { touch(river.spots[path[i - 1]], river.spots[path[i]]) }
+}
+
+// A complete route is a walk over all of the crocodiles that ends beside the far bank.
+pub spec fn is_complete_route(river: River, route: [Crocodile]) -> Bool {
+  is_walk(river, route)
+    and route.size == river.spots.size
+    and route.last() is some(last)
+    and river.spots[last].row == river.rows - 1
+}

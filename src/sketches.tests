@@ -1,0 +1,21 @@
+// Lets a test draw the river that it needs.
+import ./river { Coordinate, Crocodile, River, Side, Spot }
+
+// Reads rows such as "C. AB", with the far bank's row first and a dot for water.
+pub fn sketch(picture: Str) -> River {
+  rows = picture.words().list().reversed()
+  var found = List<(u8, Spot)>()
+  for row, cells in rows {
+    for column, cell in cells.bytes {
+      if cell != '.' { found.push((cell, Spot { row, column })) }
+    }
+  }
+
+  spots = found.sorted_by(((letter, _)) => letter).map(((_, spot)) => spot)
+  River.of(rows.size, rows[0].size, spots) else panic("the sketch isn't a river")
+}
+
+// Reads letters such as "ACB".
+pub fn path(letters: Str) -> List<Crocodile> {
+  letters.bytes.map(letter => Crocodile.of(letter - 'A') else panic("no such crocodile"))
+}
