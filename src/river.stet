@@ -102,3 +102,15 @@ pub spec fn is_complete_route(river: River, route: [Crocodile]) -> Bool {
     and route.last() is some(last)
     and river.spots[last].row == river.rows - 1
 }
+
+// With no repeats, a path can't be longer than the line of crocodiles, and if it's as long, it
+// leaves none of them out.
+pub proof fn count_is_honest(path: [Crocodile], size: Size) {
+  require has_no_repeats(path), every crocodile in path { crocodile < size }
+  claim path.size <= size
+  claim if path.size == size {
+    every crocodile in 0..size { path.has(crocodile) }
+  }
+
+  pigeonhole_in_range(path, crocodile => crocodile, 0, size)
+}

@@ -1,5 +1,6 @@
-// Lets a test draw the river that it needs.
-import ./river { Coordinate, Crocodile, River, Side, Spot }
+// Lets a test draw the river that it needs, and play on it.
+import ./game { Game, Move }
+import ./river { Coordinate, Crocodile, Direction, River, Side, Spot }
 
 // Reads rows such as "C. AB", with the far bank's row first and a dot for water.
 pub fn sketch(picture: Str) -> River {
@@ -18,4 +19,14 @@ pub fn sketch(picture: Str) -> River {
 // Reads letters such as "ACB".
 pub fn path(letters: Str) -> List<Crocodile> {
   letters.bytes.map(letter => Crocodile.of(letter - 'A') else panic("no such crocodile"))
+}
+
+pub fn hop(letter: Str) -> Move { :hop(path(letter)[0]) }
+pub fn order(letter: Str) -> Move { :order(path(letter)[0]) }
+pub fn shift(letter: Str, direction: Direction) -> Move { :shift(path(letter)[0], direction) }
+
+pub fn game_on(picture: Str, moves: [Move] = [], patience: Size = 2, orders: Size = 1) -> Game {
+  var game = Game.start(sketch(picture), patience, orders) else panic("the sketch has no route")
+  for move in moves { game.play(move) }
+  game
 }
