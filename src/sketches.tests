@@ -1,4 +1,5 @@
 // Lets a test draw the river that it needs, and play on it.
+import random
 import ./game { Game, Move }
 import ./river { Coordinate, Crocodile, Direction, River, Side, Spot }
 
@@ -29,4 +30,16 @@ pub fn game_on(picture: Str, moves: [Move] = [], patience: Size = 2, orders: Siz
   var game = Game.start(sketch(picture), patience, orders) else panic("the sketch has no route")
   for move in moves { game.play(move) }
   game
+}
+
+// Scatters crocodiles on a small river, and then plays up to `moves` random moves there.
+pub fn random_game(seed: Int, moves: Int) -> Game {
+  var rng = random.new(seed), water = List<Spot>()
+  for cell in 0..12 { water.push(Spot { row: cell / 4, column: cell % 4 }) }
+  loop {
+    river = River.of(3, 4, rng.sample(water, 6)) else panic("the spots are all different")
+    var game = Game.start(river, rng.between(0, 3), rng.between(0, 2)) else continue
+    for _ in 0..moves { game.play(rng.choice(game.moves()) else break) }
+    return game
+  }
 }

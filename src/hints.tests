@@ -1,0 +1,44 @@
+import ./game { Player }
+import ./lookahead { deer_can_force_win }
+import ./sketches { game_on, hop, order, random_game, shift }
+
+const bend = ".DE .C. AB."
+
+test "a hint passes over a hop that would leave a crocodile behind" {
+  expect hint(game_on("..D ..C AB.", patience: 0)) == hop("A")
+  expect hint(game_on("D.. C.. .AB", patience: 0)) == hop("B")
+}
+
+test "a hint offers an order when only that brings a route back, and nothing when it can't" {
+  moves = [hop("A"), shift("D", :left)]
+  expect hint(game_on(bend, moves)) == order("D")
+  expect hint(game_on(bend, moves, orders: 0)) is none
+}
+
+test "the crocodiles are told to strike when they can, and to wait once she's lost" {
+  expect hint(game_on(bend, [hop("A")], orders: 0)) == shift("D", :left)
+  expect hint(game_on(bend, [hop("A"), :wait, hop("C")])) == :wait
+}
+
+test "the deer gets a hint whenever there's hope" (seed: u16, moves: u8) {
+  game = random_game(seed, moves % 12)
+  if game.turn == :deer and not game.has_crossed {
+    expect (hint(game) is not none) == has_hope(game)
+  }
+}
+
+test "whoever can force a win gets it by hints, against careful play" (
+  seed: u16,
+  choices: List<u8>,
+) {
+  var game = random_game(seed, 0), replies = copy choices
+  favorite: Player = if deer_can_force_win(game) { :deer } else { :crocodiles }
+  while game.winner() is none {
+    careful = careful_moves(game)
+    moves = if careful.is_empty() { game.moves() } else { careful }
+    reply = moves[Int(replies.pop() else 0) % moves.size]
+    game.play(if game.turn == favorite { hint(game) else panic("no hint") } else { reply })
+  }
+
+  expect game.winner() == favorite
+}
