@@ -1,7 +1,7 @@
 // Draws the river in plain lines, with the far bank at the top.
 import ./game { Game }
 import ./notation { letter }
-import ./river { Spot }
+import ./river { Crocodile, Spot }
 
 const cell_width = 8
 const deer = "*DEER*"
@@ -25,7 +25,8 @@ fn bank(game: Game, name: Str, has_deer: Bool) -> Text {
 }
 
 fn cell(game: Game, spot: Spot) -> Text {
-  if game.river.spots.find(spot) is some(crocodile) {
+  if game.river.spots.find(spot) is some(index) {
+    crocodile = Crocodile(index)
     position = game.counted.find(crocodile) else return "-=={letter(crocodile)}=<"
     count = position + 1
     if count == game.counted.size and not game.has_crossed { return deer }
@@ -33,7 +34,7 @@ fn cell(game: Game, spot: Spot) -> Text {
   }
 
   // Marks where an order would send a crocodile that's out of line.
-  if game.homes.find(spot) is some(owner) and not game.counted.has(owner) {
+  if game.homes.find(spot) is some(owner) and not game.counted.has(Crocodile(owner)) {
     return " ..{letter(owner).lower_ascii()}.."
   }
 
