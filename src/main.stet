@@ -2,8 +2,10 @@
 import cli
 import io
 import ./deal { Width, deal }
+import ./ending
 import ./game { Game, Move }
 import ./hints { hint }
+import ./history { History }
 import ./notation { parse_command }
 import ./picture
 import ./story
@@ -49,17 +51,23 @@ fn ask_for_move(edit input: io.Reader, game: Game) -> Move? {
 }
 
 fn play(edit input: io.Reader, take start: Game) {
-  var game = start
-  while game.winner() is none {
+  var history = History.new(start)
+  while history.now().winner() is none {
+    game = history.now()
+
     // Nobody is asked, or told, when all that the crocodiles can do is wait.
-    is_forced = game.moves() == [:wait]
-    move = if is_forced { Move.wait } else { ask_for_move(edit input, game) else break }
-    if not is_forced { Console.print(story.narrate(game, move)) }
-    game.play(move)  // allow(slow-guard): it's checked once a turn.
+    if game.moves() == [:wait] {
+      history.play(:wait)
+      continue
+    }
+
+    move = ask_for_move(edit input, game) else break
+    Console.print(story.narrate(game, move))
+    history.play(move)
   }
 
-  show(game)
-  Console.print(story.verdict(game.winner()))
+  show(history.now())
+  Console.print("{story.verdict(history.now().winner())}\n\n{ending.look_back(history)}")
 }
 
 fn main() -> u8 {

@@ -28,14 +28,16 @@ test "two people play, and the deer gets across" with scenarios {
 
 test "the crocodiles win when she has no move" with scenarios {
   with_machine(() => {
-    expect transcript(creek, "b,wait,a,wait,d,wait,c,wait,f,g,e").contains("THE CROCODILES WIN")
+    printed = transcript(creek, "b,wait,a,wait,d,wait,c,wait,f,g,e")
+    expect printed.contains("THE CROCODILES WIN")
+    expect printed.contains("The last route was lost here, when the deer chose \"hop G\"")
   })
 }
 
 test "a mistake is explained, and doesn't cost the turn" with scenarios {
   with_machine(() => {
     printed = transcript(creek, "g,bank,wait,nonsense,l,b,quit,wait")
-    expect printed.ends_with("The count is called off.\n") and not printed.contains("lie still")
+    expect printed.contains("The count is called off.\n") and not printed.contains("lie still")
     expect printed.contains("""
       Deer's move: hop A, hop B, hop C
       That's too far for one hop.

@@ -1,0 +1,37 @@
+// Keeps every position of a game, so that the ending can look back.
+import ./game { Game, Move }
+
+pub type History {
+  // Move i was made in position i, and led to position i + 1.
+  pub readonly positions: List<Game>,
+  pub readonly moves: List<Move>,
+}
+  claim @positions.size == @moves.size + 1
+
+pub fn History.new(take start: Game) -> History { History { positions: [start], moves: [] } }
+
+pub fn History.now(self) -> read Game { @positions[@moves.size] }
+
+pub fn History.play(edit self, move: Move) {
+  claim @moves == old @moves + [move]
+  claim @positions == old @positions + [(old self).now().after(move)]
+
+  next = @now().after(move)  // allow(slow-guard): it's checked once a turn.
+  @positions.push(next)
+  @moves.push(move)
+}
+
+// Returns the index of the move that lost the last route, or none if a route still survives.
+// Earlier losses don't count, since the routes came back after those.
+pub fn History.fatal_move(self) -> Size? {
+  claim if result is some(index) {
+    index < @moves.size
+      and @positions[index].has_route()
+      and every later in index + 1..@positions.size { not @positions[later].has_route() }
+  }
+
+  claim if result is none and @positions[0].has_route() { @now().has_route() }
+
+  index = try @positions.find_last_where(position => position.has_route())
+  if index < @moves.size { index } else { none }
+}
