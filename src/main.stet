@@ -1,22 +1,35 @@
 // Counting the Crocodiles, played a line at a time on standard input and output.
 import cli
 import io
+import random
+import ./computer { Temper, choose_move }
 import ./deal { Width, deal }
 import ./ending
-import ./game { Game, Move }
+import ./game { Game, Move, Player }
 import ./hints { hint }
 import ./history { History }
 import ./notation { parse_command }
 import ./picture
 import ./story
 
-// A river duel. The mouse deer must step on every crocodile exactly once.
-data Options {
-  width: Width = :river,  // a creek has 7 crocodiles, a river 9 and a flood 12
-  number: u32?,           // deal this numbered river, and not a random one
+// What the people at the terminal play. The river is dealt so that the favorite can win.
+table Seats  | favorite: Player | computer: Player? {
+  deer       | :deer            | :crocodiles
+  crocodiles | :crocodiles      | :deer
+  both       | :deer            | none
 }
 
-Options is cli.Cli { width as "--width", number as "--number N" }
+// A river duel. The mouse deer must step on every crocodile exactly once.
+data Options {
+  play: Seats?,             // your side, or both for two people
+  computer: Temper = :sly,  // a gentle computer doesn't look ahead
+  width: Width = :river,    // a creek has 7 crocodiles, a river 9 and a flood 12
+  number: u32?,             // deal this numbered river, and not a random one
+}
+
+Options is cli.Cli {
+  play as "--play", computer as "--computer", width as "--width", number as "--number N"
+}
 
 // Random rivers get numbers that are short enough to remember.
 const random_numbers = 9999
@@ -25,6 +38,19 @@ const random_numbers = 9999
 fn ask(edit input: io.Reader, question: Str) -> Text? {
   Console.print(question)
   (try input.read_line()).utf8_lossy()
+}
+
+// The first letter is enough. Returns none if the player leaves.
+fn ask_for_seats(edit input: io.Reader) -> Seats? {
+  loop {
+    line = try ask(edit input, "Which side will you play: deer, crocodiles, or both (two people)?")
+    lower = line.lower_ascii()
+    word = lower.trim()
+    if word == "quit" { return none }
+    if word.is_empty() { continue }
+    if word == "crocs" { return :crocodiles }
+    if Seats.all.first_where(seats => seats.name.starts_with(word)) is some(seats) { return seats }
+  }
 }
 
 fn show(game: Game) {
@@ -50,8 +76,8 @@ fn ask_for_move(edit input: io.Reader, game: Game) -> Move? {
   }
 }
 
-fn play(edit input: io.Reader, take start: Game) {
-  var history = History.new(start)
+fn play(edit input: io.Reader, take start: Game, seats: Seats, temper: Temper) {
+  var history = History.new(start), rng = random.new(Random.bytes(8).load_le64(0))
   while history.now().winner() is none {
     game = history.now()
 
@@ -61,7 +87,12 @@ fn play(edit input: io.Reader, take start: Game) {
       continue
     }
 
-    move = ask_for_move(edit input, game) else break
+    move = if game.turn == seats.computer {
+      choose_move(game, temper, edit rng)
+    } else {
+      ask_for_move(edit input, game) else break
+    }
+
     Console.print(story.narrate(game, move))
     history.play(move)
   }
@@ -70,14 +101,22 @@ fn play(edit input: io.Reader, take start: Game) {
   Console.print("{story.verdict(history.now().winner())}\n\n{ending.look_back(history)}")
 }
 
-fn main() -> u8 {
-  options = cli.read<Options>("crocodiles") catch e { return cli.report(e) }
+fn run(options: Options) {
   var input = io.stdin()
   Console.print("{story.opening}\n\n{story.rules}\n")
+  seats = options.play else ask_for_seats(edit input) else return
 
   number = options.number else u32(1 + Random.below(random_numbers))
-  game = deal(options.width, number, :deer)
+  game = deal(options.width, number, seats.favorite)
   Console.print("This is {options.width.name} {number}, with {game.routes().size} complete routes.")
-  play(edit input, game) catch e { return io.report(2, "crocodiles: {e}") }
+  play(edit input, game, seats, options.computer)
+  Console.print(
+    "\nFor the same river again: --play {seats.name} --width {options.width.name} --number {number}"
+  )
+}
+
+fn main() -> u8 {
+  options = cli.read<Options>("crocodiles") catch e { return cli.report(e) }
+  run(options) catch e { return io.report(2, "crocodiles: {e}") }
   0
 }

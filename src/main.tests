@@ -4,7 +4,7 @@
 //   A B C .
 import server/scenarios { run_command }
 
-const creek = "--width creek --number 1"
+const creek = "--play both --width creek --number 1"
 
 // Types the lines, which are separated by commas here, and returns all that's printed.
 fn transcript(arguments: Str, lines: Str) -> Text {
@@ -65,6 +65,31 @@ test "hints and routes follow the river as it changes" with scenarios {
       Deer's move: hop E, hop G
       No complete route is left, and no order can bring one back.
       """)
+  })
+}
+
+test "the sly crocodiles punish a hop that looks safe" with scenarios {
+  with_machine(() => {
+    printed = transcript("--play deer --width creek --number 1", "b")
+    expect printed.contains("Splash! Crocodile F shifts down.")
+    expect not printed.contains("Crocodiles' move")
+  })
+}
+
+test "asks for a side until it gets one, and the computer takes the other" with scenarios {
+  with_machine(() => {
+    printed = transcript("--width creek", ",tiger,{each("c", " Crocodiles", "crocs")}")
+    expect printed.count("Which side") == 3
+    expect printed.contains("Kancil hops onto") and not printed.contains("Deer's move")
+    expect not transcript("", each("", "quit")).contains("This is")
+  })
+}
+
+test "the options in the last line deal the same river" with scenarios {
+  with_machine(() => {
+    first = transcript("--play deer --width creek", "")
+    (_, some(options)) = first.cut_text("For the same river again: ") else panic("no last line")
+    expect transcript(options.trim(), "") == first
   })
 }
 
