@@ -9,12 +9,19 @@ pub type Temper = sly | gentle
 
 pub fn choose_move(game: Game, temper: Temper, edit rng: random.Rng) -> Move {
   choice = match temper {
-    :sly => hint(game)
+    :sly => bluff(game, edit rng) else hint(game)
     :gentle => gentle_move(game, edit rng)
   }
 
-  // A deer with no hope left keeps up her bluff for as long as she can.
+  // A deer with no hope left keeps counting for as long as she can.
   choice else game.moves().first() else panic("the game isn't over")
+}
+
+// Crocodiles who have already won go on splashing, so that their stillness doesn't give it away.
+fn bluff(game: Game, edit rng: random.Rng) -> Move? {
+  if game.turn == :deer { return none }
+  harmless = game.moves().filter(move => not has_hope(game.after(move)))
+  if harmless.has(:wait) and rng.chance(0.5) { rng.choice(harmless) } else { none }
 }
 
 fn gentle_move(game: Game, edit rng: random.Rng) -> Move? {

@@ -35,3 +35,14 @@ test "even a gentle deer gives the order that saves her" {
   game = game_on(".DE .C. AB.", [hop("A"), shift("D", :left)])
   expect choose_move(game, each(Temper.all), edit rng) == order("D")
 }
+
+test "sly crocodiles who have won still shift, but never give a route back" {
+  var rng = random.new(1), chosen = Set<Move>()
+
+  // She has left A behind, but if it shifted up, she could count it between D and E.
+  game = game_on("E.. .D. ABC", [hop("B"), :wait, hop("C")])
+  for _ in 0..50 { chosen.add(choose_move(game, :sly, edit rng)) }
+  expect chosen.size > 1
+  expect chosen.all(move => not has_hope(game.after(move)))
+  expect has_hope(game.after(shift("A", :up)))
+}

@@ -33,7 +33,9 @@ fn best_for_crocodiles(game: Game, moves: [Move]) -> Move? {
   claim if result is some(move) { moves.has(move) }
 
   if moves.first_where(move => not has_hope(game.after(move))) is some(fatal) { return fatal }
-  if moves.first_where(move => is_winning(game, move)) is some(winning) { return winning }
+
+  // Waiting is listed first. If a shift wins too, it makes the livelier game.
+  if moves.last_where(move => is_winning(game, move)) is some(winning) { return winning }
 
   // They can't force a win. So they narrow her choices, but save one shift for when she slips.
   moves

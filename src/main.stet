@@ -109,6 +109,7 @@ fn run(options: Options) {
   number = options.number else u32(1 + Random.below(random_numbers))
   game = deal(options.width, number, seats.favorite)
   Console.print("This is {options.width.name} {number}, with {game.routes().size} complete routes.")
+  Console.print("With the right moves, the {seats.favorite.name} can win it.")
   play(edit input, game, seats, options.computer)
   Console.print(
     "\nFor the same river again: --play {seats.name} --width {options.width.name} --number {number}"

@@ -30,7 +30,7 @@ fn cell(game: Game, spot: Spot) -> Text {
     position = game.counted.find(crocodile) else return "-=={letter(crocodile)}=<"
     count = position + 1
     if count == game.counted.size and not game.has_crossed { return deer }
-    return "( {"{count}".pad_end(2)})".pad_end(6)
+    return "( {count} )".pad_end(6)
   }
 
   // Marks where an order would send a crocodile that's out of line.
