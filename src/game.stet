@@ -160,6 +160,11 @@ pub fn Game.after(self, move: Move) -> Game {
 // Lists the allowed moves. Those that cost nothing come first.
 pub fn Game.moves(self) -> List<Move> {
   claim every move in result { @allows(move) }
+  claim if @allows(:wait) { result.has(:wait) }
+  claim if @allows(:hop_ashore) { result.has(:hop_ashore) }
+  claim every crocodile: Crocodile {
+    if @allows(:hop(crocodile)) { result.has(:hop(crocodile)) }
+  }
 
   var moves: List<Move> = [:wait, :hop_ashore]
   for crocodile in 0..@river.crocodile_count() { moves.push(:hop(crocodile)) }
@@ -182,6 +187,14 @@ pub fn Game.winner(self) -> Player? {
 
   proof count_is_honest(@counted, @river.spots.size)
   if @has_crossed { :deer } else if @moves().is_empty() { :crocodiles } else { none }
+}
+
+// The crocodiles are never named the winners while a route survives.
+pub proof fn no_defeat_with_a_route(game: Game, route: Route) {
+  require survives(game.river, game.counted, route)
+  claim game.winner() != :crocodiles
+
+  if game.turn == :deer and not game.has_crossed { routes_can_be_followed(game, route) }
 }
 
 // The rules never stop the deer from following a route that the computer says has survived.
