@@ -1,0 +1,75 @@
+#!/usr/bin/env python3
+"""Plays the largest rivers through the built program, $PROGRAM, answering each prompt as it comes.
+
+It follows the hints, and checks them and the route counts against the river that was drawn.
+"""
+import os
+import re
+import subprocess
+
+
+def count_routes(deer, left, top_row):
+    if not left:
+        return int(deer[0] == top_row)
+    return sum(count_routes(spot, left - {spot}, top_row) for spot in left if reaches(deer, spot))
+
+
+def reaches(deer, spot):
+    if deer is None:
+        return spot[0] == 0
+    return max(abs(deer[0] - spot[0]), abs(deer[1] - spot[1])) == 1
+
+
+def read_river(printed):
+    """Returns the deer's spot, the uncounted crocodiles' spots by letter, and the top row."""
+    drawing = printed.rsplit("#### far bank", 1)[1].split("#### near bank")[0]
+    rows = [line for line in drawing.split("\n")[1:] if line][::-1]
+    deer, crocodiles = None, {}
+    for row, line in enumerate(rows):
+        for found in re.finditer(r"\*DEER\*|-==(\w)=<", line):
+            spot = (row, found.start() // 8)
+            if found[1]:
+                crocodiles[found[1]] = spot
+            else:
+                deer = spot
+    return deer, crocodiles, len(rows) - 1
+
+
+def play(side, number):
+    arguments = ["--play", side, "--width", "flood", "--number", str(number)]
+    game = subprocess.Popen([os.environ["PROGRAM"], *arguments], text=True, bufsize=1,
+                            stdin=subprocess.PIPE, stdout=subprocess.PIPE)
+
+    def read_to_prompt():
+        text = ""
+        for line in game.stdout:
+            text += line
+            if re.match(r"(Deer's|Crocodiles') move:", line):
+                break
+        return text
+
+    def say(line):
+        game.stdin.write(line + "\n")
+        return read_to_prompt()
+
+    printed = read_to_prompt()
+    while "Complete routes after each move" not in printed:
+        deer, crocodiles, top_row = read_river(printed)
+        left = set(crocodiles.values())
+        shown = say("routes").split()[0].replace("No", "0")
+        assert int(shown) == count_routes(deer, left, top_row), printed
+
+        move = re.match(r"Hint: (.*)", say("hint"))[1]
+        if move.startswith("hop "):
+            spot = crocodiles[move[-1]]
+            assert count_routes(spot, left - {spot}, top_row) > 0, printed + move
+        printed = say(move)
+
+    assert f"THE {side.upper()} WIN" in printed, printed
+    assert ("the last route was lost here" in printed) == (side == "crocodiles"), printed
+    assert game.wait() == 0
+
+
+for number in [0, 1, 2, 3, 9999, 4294967295]:
+    play("deer", number)
+    play("crocodiles", number)
