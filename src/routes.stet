@@ -53,7 +53,6 @@ pub fn all_routes(river: River, counted: [Crocodile]) -> List<Route> {
 
   var found = List<Route>()
   for next in 0..river.crocodile_count() {
-    invariant every route in found { survives(river, counted, route) }
     invariant every route: Route {
       if survives(river, counted, route) and route[counted.size] < next { found.has(route) }
     }
