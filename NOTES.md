@@ -20,3 +20,18 @@ SPEC.md is a short brief, so these were decided here.
    move that really lost the last one.
 6. Nobody cheats: each shift costs patience, each order is used up, a counted crocodile never
    moves, and no two share a spot.
+
+## Other rules that a player would notice
+- A river is dealt so that the person's side can force a win, but couldn't with one order (or one
+  patience) fewer. With two people, that side is the deer. So a number gives the crocodiles' player
+  a different river.
+- "Force a win" supposes that the deer only makes hops that leave a route, as hints do.
+- A starting river has at least four complete routes. Numbers go from 0 to 4294967295, and two
+  numbers may give the same river.
+- After the start, the count of routes is only shown when someone asks, and in the ending.
+- She may give several orders in one turn, and she hasn't lost while she can give one.
+- When only an order can bring a route back, the hint offers the order, and no hop.
+- If the crocodiles have no shift to make, their turn passes without a word.
+- A refused or misunderstood line doesn't cost the turn. An empty line draws the river again.
+- `quit` or the end of input calls the game off with no winner, and still shows the ending.
+- The exit code is 0 whoever wins, and 2 for a wrong option or input that can't be read.
