@@ -45,6 +45,7 @@ her count. The ending shows how many complete routes survived each move, and whe
 - A hint is an allowed move, and never a hop that leaves no complete route.
 - The route search finds every surviving route, and nothing else.
 - The move that the ending blames had a route before it, and none at any time after.
+- A move is allowed exactly when the rules above say so, and the game goes on while there is one.
 - Each shift costs one patience, and each order is used up.
 
 ## What's checked as it runs
@@ -54,7 +55,7 @@ one is never dealt. Each move is checked against the rules before it's made.
 ## What's only tested
 - That dealing finishes. A flood can take a second or two.
 - That no route is listed twice, so that the counts are exact.
-- Which shifts and orders are allowed, and where they put a crocodile.
+- Where a shift or an order puts a crocodile.
 - That there's a hint whenever the deer has hope, and that hints lead your side to a win against
   the computer.
 - The computer's play, the reading of commands, and all the words and drawings.

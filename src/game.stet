@@ -3,6 +3,7 @@ import ./river {
   Crocodile, Direction, River, Spot, count_is_honest, has_no_repeats, is_complete_route, is_walk,
 }
 import ./routes { Route, all_routes, find_route, survives }
+import ./rules { is_legal }
 
 pub type Player = deer | crocodiles
 
@@ -79,6 +80,8 @@ pub fn Game.is_in_line(self, crocodile: Crocodile) -> Bool {
 
 // Returns the reason that a move isn't allowed, or none if it is.
 pub fn Game.refusal(self, move: Move) -> Refusal? {
+  claim (result is none) == is_legal(self, move)
+
   if @has_crossed { return :game_over }
   if move.player() != @turn { return :out_of_turn }
   if move is :hop(crocodile) | :order(crocodile) | :shift(crocodile, _) {
@@ -160,15 +163,22 @@ pub fn Game.after(self, move: Move) -> Game {
 // Lists the allowed moves. Those that cost nothing come first.
 pub fn Game.moves(self) -> List<Move> {
   claim every move in result { @allows(move) }
-  claim if @allows(:wait) { result.has(:wait) }
-  claim if @allows(:hop_ashore) { result.has(:hop_ashore) }
-  claim every crocodile: Crocodile {
-    if @allows(:hop(crocodile)) { result.has(:hop(crocodile)) }
-  }
+  claim every move: Move { result.has(move) == is_legal(self, move) }
 
   var moves: List<Move> = [:wait, :hop_ashore]
-  for crocodile in 0..@river.crocodile_count() { moves.push(:hop(crocodile)) }
   for crocodile in 0..@river.crocodile_count() {
+    invariant every move: Move {
+      if move is :hop(done) and done < crocodile { moves.has(move) }
+    }
+
+    moves.push(:hop(crocodile))
+  }
+
+  for crocodile in 0..@river.crocodile_count() {
+    invariant every move: Move {
+      if move is :order(done) | :shift(done, _) and done < crocodile { moves.has(move) }
+    }
+
     moves.push(:order(crocodile))
     for direction in Direction.all { moves.push(:shift(crocodile, direction)) }
   }
@@ -184,6 +194,10 @@ pub fn Game.winner(self) -> Player? {
     is_complete_route(@river, @counted)
       and every crocodile in 0..@river.spots.size { @counted.has(crocodile) }
   }
+
+  // The game goes on for as long as there's a legal move, even if that's only an order.
+  claim (result is none) == any move: Move { is_legal(self, move) }
+  claim if result == :crocodiles { @turn == :deer }
 
   proof count_is_honest(@counted, @river.spots.size)
   if @has_crossed { :deer } else if @moves().is_empty() { :crocodiles } else { none }

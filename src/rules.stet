@@ -1,0 +1,57 @@
+// The rules as README.md gives them. These terms are only for claims, and share no code with the
+// game, so that one slip can't change both.
+import ./game { Game, Move, Player }
+import ./river { Crocodile, Direction, River, Spot, touch }
+
+// "Up" is toward the far bank.
+pub spec fn is_one_space(from: Spot, direction: Direction, to: Spot) -> Bool {
+  match direction {
+    :up => to.row == from.row + 1 and to.column == from.column
+    :down => to.row == from.row - 1 and to.column == from.column
+    :left => to.row == from.row and to.column == from.column - 1
+    :right => to.row == from.row and to.column == from.column + 1
+  }
+}
+
+spec fn is_free(river: River, spot: Spot) -> Bool {
+  spot.row < river.rows and spot.column < river.columns and not river.spots.has(spot)
+}
+
+spec fn is_uncounted(game: Game, crocodile: Crocodile) -> Bool {
+  crocodile < game.river.spots.size and not game.counted.has(crocodile)
+}
+
+spec fn deer_reaches(game: Game, spot: Spot) -> Bool {
+  if game.counted.last() is some(last) {
+    touch(game.river.spots[last], spot)
+  } else {
+    spot.row == 0
+  }
+}
+
+pub spec fn is_legal(game: Game, move: Move) -> Bool {
+  if game.has_crossed { return false }
+  spots = game.river.spots
+  match move {
+    :hop(crocodile) =>
+      game.turn == :deer and is_uncounted(game, crocodile) and deer_reaches(game, spots[crocodile])
+    :hop_ashore => game.turn == :deer
+      and game.counted.size == spots.size
+      and game.counted.last() is some(last)
+      and spots[last].row == game.river.rows - 1
+    // A crocodile that's in line is lying on its own place, so that isn't free.
+    :order(crocodile) => game.turn == :deer
+      and game.orders > 0
+      and is_uncounted(game, crocodile)
+      and is_free(game.river, game.homes[crocodile])
+    :shift(crocodile, direction) => game.turn == :crocodiles
+      and game.patience > 0
+      and is_uncounted(game, crocodile)
+      and not game.shifted.has(crocodile)
+      and not deer_reaches(game, spots[crocodile])
+      and any to: Spot {
+        is_one_space(spots[crocodile], direction, to) and is_free(game.river, to)
+      }
+    :wait => game.turn == :crocodiles
+  }
+}
