@@ -46,7 +46,8 @@ her count. The ending shows how many complete routes survived each move, and whe
 - The route search finds every surviving route, and nothing else.
 - The move that the ending blames had a route before it, and none at any time after.
 - A move is allowed exactly when the rules above say so, and the game goes on while there is one.
-- Each shift costs one patience, and each order is used up.
+- A shift moves that one crocodile by one space, costs one patience, and can't be repeated. An order
+  puts that one back at its place, and is used up. The sides take turns as the rules say.
 
 ## What's checked as it runs
 Every starting river has a complete route: the proved search checks each one, and a river without
@@ -55,7 +56,6 @@ one is never dealt. Each move is checked against the rules before it's made.
 ## What's only tested
 - That dealing finishes. A flood can take a second or two.
 - That no route is listed twice, so that the counts are exact.
-- Where a shift or an order puts a crocodile.
 - That there's a hint whenever the deer has hope, and that hints lead your side to a win against
   the computer.
 - The computer's play, the reading of commands, and all the words and drawings.

@@ -3,7 +3,7 @@ import ./river {
   Crocodile, Direction, River, Spot, count_is_honest, has_no_repeats, is_complete_route, is_walk,
 }
 import ./routes { Route, all_routes, find_route, survives }
-import ./rules { is_legal }
+import ./rules { is_legal, is_one_space, next_turn }
 
 pub type Player = deer | crocodiles
 
@@ -46,10 +46,23 @@ pub type Game {
   // No crocodile is counted twice.
   claim has_no_repeats(@counted)
   claim if @has_crossed { is_complete_route(@river, @counted) }
+  // No crocodile shifts twice, even after an order, or leaves its place except by that shift.
+  claim has_no_repeats(@shifted)
+  claim every crocodile in 0..@homes.size {
+    @river.spots[crocodile] == @homes[crocodile]
+      or @shifted.has(crocodile) and any way: Direction {
+        is_one_space(@homes[crocodile], way, @river.spots[crocodile])
+      }
+  }
 
 // This is the only way to begin a game. It returns none for a river with no complete route.
 pub fn Game.start(river: River, patience: Size, orders: Size) -> Game? {
   claim if result is some(game) { game.counted.is_empty() and game.river == river }
+  claim if result is some(game) { game.patience == patience and game.orders == orders }
+  claim if result is some(game) {
+    game.turn == :deer and game.homes == river.spots and game.shifted.is_empty()
+  }
+
   claim if result is some(game) {
     any route: Route { is_complete_route(game.river, route) }
   }
@@ -125,7 +138,24 @@ pub fn Game.play(edit self, move: Move) {
   claim @has_crossed == (move is :hop_ashore)
   claim @patience == old @patience - (if move is :shift(_, _) { 1 } else { 0 })
   claim @orders == old @orders - (if move is :order(_) { 1 } else { 0 })
+  claim @shifted
+    == if move is :shift(crocodile, _) { old @shifted + [crocodile] } else { old @shifted }
+
+  claim @turn == next_turn(move)
+  claim @homes == old @homes
+  claim @river.rows == (old @river).rows and @river.columns == (old @river).columns
+
+  // A shift or an order moves the crocodile that it names, and no other.
   claim if move is :hop(_) | :hop_ashore | :wait { @river == old @river }
+  claim if move is :shift(crocodile, direction) {
+    to = @river.spots[crocodile]
+    is_one_space((old @river).spots[crocodile], direction, to)
+      and @river.spots == (old @river).spots.with_item_at(crocodile, to)
+  }
+
+  claim if move is :order(crocodile) {
+    @river.spots == (old @river).spots.with_item_at(crocodile, @homes[crocodile])
+  }
 
   // A counted crocodile never moves.
   claim every crocodile in old @counted { @river.spots[crocodile] == (old @river).spots[crocodile] }

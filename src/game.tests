@@ -65,6 +65,33 @@ test "an order is refused if another crocodile has taken the place" {
   expect game.allows(order("E"))
 }
 
+test "a crocodile that was ordered back has still had its one shift" {
+  game = game_on(bend, [hop("A"), shift("D", :left), order("D"), hop("B")])
+  expect game.refusal(shift("D", :left)) == :already_shifted
+}
+
+test "she may give several orders in one turn" {
+  moves = [hop("A"), shift("D", :left), hop("B"), shift("E", :left), order("E"), order("D")]
+  game = game_on(bend, moves, orders: 2)
+  expect game.river == sketch(bend) and game.moves() == [hop("C")]
+}
+
+test "she hasn't lost while she can give an order" {
+  moves = [
+    hop("A"),
+    shift("D", :left),
+    hop("B"),
+    shift("E", :down),
+    hop("C"),
+    :wait,
+    hop("E"),
+    :wait,
+  ]
+  game = game_on(bend, moves)
+  expect game.moves() == [order("D")] and game.winner() is none
+  expect game_on(bend, moves, orders: 0).winner() == :crocodiles
+}
+
 test "every game ends, and lists each move that it allows" (choices: List<u8>, probe: Move) {
   var game = game_on("F.G. .DE. ABC.", patience: 3, orders: 2), played = 0
   while game.winner() is none {

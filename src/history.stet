@@ -1,5 +1,6 @@
 // Keeps every position of a game, so that the ending can look back.
 import ./game { Game, Move }
+import ./rules { is_legal }
 
 pub type History {
   // Move i was made in position i, and led to position i + 1.
@@ -7,6 +8,7 @@ pub type History {
   pub readonly moves: List<Move>,
 }
   claim @positions.size == @moves.size + 1
+  claim every i in 0..@moves.size { is_legal(@positions[i], @moves[i]) }
 
 pub fn History.new(take start: Game) -> History { History { positions: [start], moves: [] } }
 

@@ -55,3 +55,8 @@ pub spec fn is_legal(game: Game, move: Move) -> Bool {
     :wait => game.turn == :crocodiles
   }
 }
+
+// The crocodiles answer each hop onto a back with one move. An order doesn't end the deer's turn.
+pub spec fn next_turn(move: Move) -> Player {
+  if move is :hop(_) { :crocodiles } else { :deer }
+}
