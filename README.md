@@ -43,7 +43,7 @@ her count. The ending shows how many complete routes survived each move, and whe
 - The deer wins only by reaching the far bank, along a complete route, with all of them counted.
   She never loses while a route survives.
 - A hint is an allowed move, and never a hop that leaves no complete route.
-- The route search finds every surviving route, and nothing else.
+- The route search finds every surviving route, once each, and nothing else.
 - The move that the ending blames had a route before it, and none at any time after.
 - A move is allowed exactly when the rules above say so, and the game goes on while there is one.
 - A shift moves that one crocodile by one space, costs one patience, and can't be repeated. An order
@@ -55,7 +55,6 @@ one is never dealt. Each move is checked against the rules before it's made.
 
 ## What's only tested
 - That dealing finishes. A flood can take a second or two.
-- That no route is listed twice, so that the counts are exact.
 - That there's a hint whenever the deer has hope, and that hints lead your side to a win against
   the computer.
 - The computer's play, the reading of commands, and all the words and drawings.

@@ -83,6 +83,7 @@ pub fn Game.has_route(self) -> Bool {
 
 pub fn Game.routes(self) -> List<Route> {
   claim every route: Route { result.has(route) == survives(@river, @counted, route) }
+  claim result.all_distinct(route => route)
 
   all_routes(@river, @counted)
 }

@@ -47,6 +47,9 @@ pub fn all_routes(river: River, counted: [Crocodile]) -> List<Route> {
     if survives(river, counted, route) { result.has(route) }
   }
 
+  // No route is listed twice, so the size of the list is the number of routes.
+  claim result.all_distinct(route => route)
+
   if counted.size == river.crocodile_count() {
     return if river.is_bank_in_reach(counted) { [copy counted] } else { [] }
   }
@@ -56,6 +59,12 @@ pub fn all_routes(river: River, counted: [Crocodile]) -> List<Route> {
     invariant every route: Route {
       if survives(river, counted, route) and route[counted.size] < next { found.has(route) }
     }
+
+    invariant every route in found {
+      survives(river, counted, route) and route[counted.size] < next
+    }
+
+    invariant found.all_distinct(route => route)
 
     if can_count_next(river, counted, next) { found.append(all_routes(river, counted + [next])) }
   }
