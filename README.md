@@ -43,6 +43,7 @@ her count. The ending shows how many complete routes survived each move, and whe
 - The deer wins only by reaching the far bank, along a complete route, with all of them counted.
   She never loses while a route survives.
 - A hint is an allowed move, and never a hop that leaves no complete route.
+- The look-ahead says that the deer can force a win exactly when a careful deer can. Every game ends.
 - The route search finds every surviving route, once each, and nothing else.
 - The move that the ending blames had a route before it, and none at any time after.
 - A move is allowed exactly when the rules above say so, and the game goes on while there is one.

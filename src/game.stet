@@ -1,9 +1,10 @@
 // The rules of the duel. Every move by a person or by the computer goes through `Game.play`.
 import ./river {
   Crocodile, Direction, River, Spot, count_is_honest, has_no_repeats, is_complete_route, is_walk,
+  max_crocodiles,
 }
 import ./routes { Route, all_routes, find_route, survives }
-import ./rules { is_legal, is_one_space, next_turn }
+import ./rules { is_legal, is_one_space, moves_left, next_turn }
 
 pub type Player = deer | crocodiles
 
@@ -47,7 +48,7 @@ pub type Game {
   claim has_no_repeats(@counted)
   claim if @has_crossed { is_complete_route(@river, @counted) }
   // No crocodile shifts twice, even after an order, or leaves its place except by that shift.
-  claim has_no_repeats(@shifted)
+  claim has_no_repeats(@shifted) and @shifted.size <= max_crocodiles
   claim every crocodile in 0..@homes.size {
     @river.spots[crocodile] == @homes[crocodile]
       or @shifted.has(crocodile) and any way: Direction {
@@ -176,6 +177,7 @@ pub fn Game.play(edit self, move: Move) {
       to = @river.beside(@river.spots[crocodile], direction) else panic("the shift was allowed")
       @river.move(crocodile, to)
       @shifted.push(crocodile)
+      proof count_is_honest(@shifted, max_crocodiles)
       @patience -= 1
       @turn = :deer
     }
@@ -232,6 +234,11 @@ pub fn Game.winner(self) -> Player? {
 
   proof count_is_honest(@counted, @river.spots.size)
   if @has_crossed { :deer } else if @moves().is_empty() { :crocodiles } else { none }
+}
+
+pub proof fn every_game_ends(game: Game, move: Move) {
+  require is_legal(game, move)
+  claim 0 <= moves_left(game.after(move)) < moves_left(game)
 }
 
 // The crocodiles are never named the winners while a route survives.

@@ -2,6 +2,7 @@
 // game, so that one slip can't change both.
 import ./game { Game, Move, Player }
 import ./river { Crocodile, Direction, River, Spot, touch }
+import ./routes { Route, survives }
 
 // "Up" is toward the far bank.
 pub spec fn is_one_space(from: Spot, direction: Direction, to: Spot) -> Bool {
@@ -59,4 +60,42 @@ pub spec fn is_legal(game: Game, move: Move) -> Bool {
 // The crocodiles answer each hop onto a back with one move. An order doesn't end the deer's turn.
 pub spec fn next_turn(move: Move) -> Player {
   if move is :hop(_) { :crocodiles } else { :deer }
+}
+
+pub spec fn has_a_route(game: Game) -> Bool {
+  any route: Route { survives(game.river, game.counted, route) }
+}
+
+// There's hope if a route survives, or would after some orders that she can give now.
+pub spec fn is_hopeful(game: Game) -> Bool {
+  decreases game.orders
+
+  has_a_route(game) or any move: Move {
+    move is :order(_) and is_legal(game, move) and is_hopeful(game.after(move))
+  }
+}
+
+// A careful deer only hops where a route is left.
+pub spec fn is_careful(game: Game, move: Move) -> Bool {
+  is_legal(game, move) and (move is not :hop(_) or has_a_route(game.after(move)))
+}
+
+// No game lasts longer than this, since every move makes it smaller.
+pub spec fn moves_left(game: Game) -> Int {
+  if game.has_crossed { return 0 }
+  answers = if game.turn == :crocodiles { 1 } else { 0 }
+  2 * (game.river.spots.size - game.counted.size) + answers + game.orders + 1
+}
+
+// A careful deer can get across, whatever the crocodiles do.
+pub spec fn deer_wins(game: Game) -> Bool {
+  decreases moves_left(game)
+
+  if game.has_crossed { return true }
+  match game.turn {
+    :deer => any move: Move { is_careful(game, move) and deer_wins(game.after(move)) }
+    :crocodiles => every move: Move {
+      if is_legal(game, move) { deer_wins(game.after(move)) }
+    }
+  }
 }
