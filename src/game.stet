@@ -95,8 +95,6 @@ pub fn Game.is_in_line(self, crocodile: Crocodile) -> Bool {
 
 // Returns the reason that a move isn't allowed, or none if it is.
 pub fn Game.refusal(self, move: Move) -> Refusal? {
-  claim (result is none) == is_legal(self, move)
-
   if @has_crossed { return :game_over }
   if move.player() != @turn { return :out_of_turn }
   if move is :hop(crocodile) | :order(crocodile) | :shift(crocodile, _) {
@@ -234,6 +232,11 @@ pub fn Game.winner(self) -> Player? {
 
   proof count_is_honest(@counted, @river.spots.size)
   if @has_crossed { :deer } else if @moves().is_empty() { :crocodiles } else { none }
+}
+
+// As a claim on `refusal`, this would hide its body, and `play` would have to repeat its checks.
+pub proof fn only_illegal_moves_are_refused(game: Game, move: Move) {
+  claim (game.refusal(move) is none) == is_legal(game, move)
 }
 
 pub proof fn every_game_ends(game: Game, move: Move) {
