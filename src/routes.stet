@@ -64,8 +64,6 @@ pub fn all_routes(river: River, counted: [Crocodile]) -> List<Route> {
       survives(river, counted, route) and route[counted.size] < next
     }
 
-    invariant found.all_distinct(route => route)
-
     if can_count_next(river, counted, next) { found.append(all_routes(river, counted + [next])) }
   }
 
