@@ -52,7 +52,8 @@ her count. The ending shows how many complete routes survived each move, and whe
 
 ## What's checked as it runs
 Every starting river has a complete route: the proved search checks each one, and a river without
-one is never dealt. Each move is checked against the rules before it's made.
+one is never dealt. In the same way, the proved look-ahead checks that each river is a close duel.
+Each move is checked against the rules before it's made.
 
 ## What's only tested
 - That dealing finishes. A flood can take a second or two.

@@ -4,6 +4,7 @@ import ./game { Game, Player }
 import ./lookahead { deer_can_force_win }
 import ./river { River, Side, Spot, is_complete_route }
 import ./routes { Route }
+import ./rules { deer_wins }
 
 pub table Width | rows: Side | columns: Side | crocodiles: Size | patience: Size | orders: Size {
   creek         | 3          | 4             | 7                | 2              | 1
@@ -19,6 +20,17 @@ pub fn deal(width: Width, number: Int, favorite: Player) -> Game {
   // Every starting river has a complete route.
   claim result.counted.is_empty()
   claim any route: Route { is_complete_route(result.river, route) }
+  claim result.routes().size >= 4
+  claim result.patience == width.patience and result.orders == width.orders
+
+  // The favorite can force a win, but couldn't with one order or one patience fewer.
+  claim deer_wins(result) == (favorite == :deer)
+  claim match favorite {
+    :deer => Game.start(result.river, width.patience, width.orders - 1) is some(closer)
+      and not deer_wins(closer)
+    :crocodiles => Game.start(result.river, width.patience - 1, width.orders) is some(closer)
+      and deer_wins(closer)
+  }
 
   var rng = random.new(number)
   loop {

@@ -8,6 +8,25 @@ test "each width gives a river that its favorite can win" {
   expect deer_can_force_win(game) == (favorite == :deer)
 }
 
+test "the widths are those in the README" {
+  expect Width.all.map(width => (width.name, width.crocodiles, width.patience, width.orders))
+    == [("creek", 7, 2, 1), ("river", 9, 3, 1), ("flood", 12, 4, 2)]
+}
+
+fn restarted(game: Game, patience: Size, orders: Size) -> Game {
+  Game.start(game.river, patience, orders) else panic("a dealt river has a route")
+}
+
+test "with one order fewer, the deer would lose her river" {
+  game = deal(each(Width.creek, Width.river), each(1..=4), :deer)
+  expect not deer_can_force_win(restarted(game, game.patience, game.orders - 1))
+}
+
+test "with one patience fewer, the crocodiles would lose theirs" {
+  game = deal(each(Width.creek, Width.river), each(1..=4), :crocodiles)
+  expect deer_can_force_win(restarted(game, game.patience - 1, game.orders))
+}
+
 test "a number always gives the same river" (number: u32) {
   expect deal(:creek, number, :deer) == deal(:creek, number, :deer)
 }
