@@ -42,7 +42,8 @@ her count. The ending shows how many complete routes survived each move, and whe
 - No crocodile is counted twice, a counted one never moves, and no two share a spot.
 - The deer wins only by reaching the far bank, along a complete route, with all of them counted.
   She never loses while a route survives.
-- A hint is an allowed move, and never a hop that leaves no complete route.
+- A hint is an allowed move, and never a hop that leaves no complete route. There's one
+  whenever the deer has hope. A side that can force a win still can after taking it.
 - The look-ahead says that the deer can force a win exactly when a careful deer can. Every game ends.
 - The route search finds every surviving route, once each, and nothing else.
 - The move that the ending blames had a route before it, and none at any time after.
@@ -57,6 +58,5 @@ Each move is checked against the rules before it's made.
 
 ## What's only tested
 - That dealing finishes. A flood can take a second or two.
-- That there's a hint whenever the deer has hope, and that hints lead your side to a win against
-  the computer.
+- That hints lead your side to a win against the computer.
 - The computer's play, the reading of commands, and all the words and drawings.

@@ -1,8 +1,9 @@
 // Chooses the move to suggest to whoever's turn it is.
 import ./game { Game, Move }
-import ./lookahead { careful_moves, has_hope, is_winning }
+import ./lookahead { careful_moves, has_hope, hope_lasts, is_winning, no_win_without_hope }
 import ./river { Crocodile }
 import ./routes { Route, survives }
+import ./rules { deer_wins, is_careful, is_hopeful, is_legal }
 
 // Returns none if the game is over, or if no route is left and no order can bring one back.
 pub fn hint(game: Game) -> Move? {
@@ -13,7 +14,23 @@ pub fn hint(game: Game) -> Move? {
     any route: Route { survives(game.river, game.counted + [crocodile], route) }
   }
 
+  // The deer is only told to give up when she has no hope, and the crocodiles never are.
+  claim (result is none) == (game.has_crossed or game.turn == :deer and not is_hopeful(game))
+  claim if game.turn == :deer and result is some(move) { is_hopeful(game.after(move)) }
+
+  // A side that can force a win still can after taking the hint.
+  claim if result is some(move) and deer_wins(game) == (game.turn == :deer) {
+    deer_wins(game.after(move)) == deer_wins(game)
+  }
+
   moves = careful_moves(game)
+  prove if game.turn == :crocodiles and not game.has_crossed { moves.has(:wait) }
+  prove if game.turn == :deer and not game.has_crossed {
+    is_hopeful(game) == any move in moves { is_hopeful(game.after(move)) }
+  } by {
+    hope_lasts(game)
+  }
+
   if moves.is_empty() { return none }
   match game.turn {
     :deer => best_for_deer(game, moves)
@@ -23,21 +40,43 @@ pub fn hint(game: Game) -> Move? {
 
 // She saves her orders if a hop will do. If she can't force a win, she keeps her hopes alive.
 fn best_for_deer(game: Game, moves: [Move]) -> Move? {
-  claim if result is some(move) { moves.has(move) }
+  proved require game.turn == :deer
+  proved require every move: Move { moves.has(move) == is_careful(game, move) }
+  claim if result is some(move) { moves.has(move) and is_hopeful(game.after(move)) }
+  claim if result is none {
+    every move in moves { not is_hopeful(game.after(move)) }
+  }
+
+  claim if result is some(move) and deer_wins(game) { deer_wins(game.after(move)) }
+
+  prove every move in moves {
+    if deer_wins(game.after(move)) { is_hopeful(game.after(move)) }
+  } by {
+    if move is not :hop(_) { no_win_without_hope(game.after(move)) }
+  }
 
   moves.first_where(move => is_winning(game, move))
     else moves.first_where(move => has_hope(game.after(move)))
 }
 
 fn best_for_crocodiles(game: Game, moves: [Move]) -> Move? {
-  claim if result is some(move) { moves.has(move) }
+  proved require game.turn == :crocodiles and not game.has_crossed
+  proved require every move: Move { moves.has(move) == is_legal(game, move) }
+  claim result is some(move) and moves.has(move)
+  claim if result is some(move) and not deer_wins(game) { not deer_wins(game.after(move)) }
 
-  if moves.first_where(move => not has_hope(game.after(move))) is some(fatal) { return fatal }
+  prove moves.has(:wait)
+  if moves.first_where(move => not has_hope(game.after(move))) is some(fatal) {
+    proof no_win_without_hope(game.after(fatal))
+    return fatal
+  }
 
   // Waiting is listed first. If a shift wins too, it makes the livelier game.
   if moves.last_where(move => is_winning(game, move)) is some(winning) { return winning }
 
   // They can't force a win. So they narrow her choices, but save one shift for when she slips.
+  prove every move in moves { deer_wins(game.after(move)) }
+
   moves
     .filter(move => move is :wait or game.patience > 1)
     .min_by(move => game.after(move).routes().size)

@@ -83,5 +83,7 @@ pub fn deer_can_force_win(game: Game) -> Bool {
 
 // Says whether whoever makes this move can force a win after it.
 pub fn is_winning(game: Game, move: Move) -> Bool {
+  claim result == (deer_wins(game.after(move)) == (game.turn == :deer))
+
   deer_can_force_win(game.after(move)) == (game.turn == :deer)
 }
