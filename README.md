@@ -45,6 +45,7 @@ her count. The ending shows how many complete routes survived each move, and whe
 - A hint is an allowed move, and never a hop that leaves no complete route. There's one
   whenever the deer has hope. A side that can force a win still can after taking it.
 - The look-ahead says that the deer can force a win exactly when a careful deer can. Every game ends.
+- The computer only makes allowed moves, and a sly one never lets a forced win slip.
 - The route search finds every surviving route, once each, and nothing else.
 - The move that the ending blames had a route before it, and none at any time after.
 - A move is allowed exactly when the rules above say so, and the game goes on while there is one.
@@ -59,4 +60,4 @@ Each move is checked against the rules before it's made.
 ## What's only tested
 - That dealing finishes. A flood can take a second or two.
 - That hints lead your side to a win against the computer.
-- The computer's play, the reading of commands, and all the words and drawings.
+- The rest of the computer's play, the reading of commands, and all the words and drawings.

@@ -2,15 +2,28 @@
 import random
 import ./game { Game, Move }
 import ./hints { hint }
-import ./lookahead { careful_moves, has_hope }
+import ./lookahead { careful_moves, has_hope, no_win_without_hope }
+import ./rules { deer_wins, is_hopeful, is_legal }
 
 // A sly computer takes its own hints. A gentle one doesn't look ahead.
 pub type Temper = sly | gentle
 
 pub fn choose_move(game: Game, temper: Temper, edit rng: random.Rng) -> Move {
+  proved require game.winner() is none
+  claim is_legal(game, result)
+
+  // A sly computer never lets a win slip.
+  claim if temper == :sly and deer_wins(game) == (game.turn == :deer) {
+    deer_wins(game.after(result)) == deer_wins(game)
+  }
+
   choice = match temper {
     :sly => bluff(game, edit rng) else hint(game)
     :gentle => gentle_move(game, edit rng)
+  }
+
+  prove if game.turn == :deer and deer_wins(game) { is_hopeful(game) } by {
+    no_win_without_hope(game)
   }
 
   // A deer with no hope left keeps counting for as long as she can.
@@ -19,8 +32,16 @@ pub fn choose_move(game: Game, temper: Temper, edit rng: random.Rng) -> Move {
 
 // Crocodiles who have already won go on splashing, so that their stillness doesn't give it away.
 fn bluff(game: Game, edit rng: random.Rng) -> Move? {
+  claim if result is some(move) {
+    game.turn == :crocodiles and is_legal(game, move) and not deer_wins(game.after(move))
+  }
+
   if game.turn == :deer { return none }
   harmless = game.moves().filter(move => not has_hope(game.after(move)))
+  prove every move in harmless { not deer_wins(game.after(move)) } by {
+    no_win_without_hope(game.after(move))
+  }
+
   if harmless.has(:wait) and rng.chance(0.5) { rng.choice(harmless) } else { none }
 }
 
