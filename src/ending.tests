@@ -1,5 +1,6 @@
+import random
 import ./game { Move }
-import ./sketches { game_on, hop, order, shift }
+import ./sketches { game_on, hop, order, random_game, shift }
 
 fn played(moves: [Move]) -> History {
   var history = History.new(game_on(".DE .C. AB."))
@@ -47,4 +48,42 @@ test "a loss that was mended isn't the last" {
 test "a long bar is scaled, and a single route still shows" {
   expect chart_line("start", 400, 400) == "  start          400 {"=".repeat(30)}"
   expect chart_line("hop A", 1, 400) == "  hop A            1 ="
+}
+
+test "a bar is only scaled when the longest wouldn't fit" {
+  expect chart_line("hop A", 15, 30) == "  hop A           15 {"=".repeat(15)}"
+  expect chart_line("hop A", 30, 60) == "  hop A           30 {"=".repeat(15)}"
+}
+
+test "a crossing ends with the chart, since no route was lost and none is left to list" {
+  moves = ["A", "B", "C", "D", "E"].flat_map(letter => [hop(letter), :wait]) + [:hop_ashore]
+  expect look_back(played(moves)).ends_with("\n  hop E            1 =\n  bank             1 =")
+}
+
+test "the chart has each move's count, and marks the last fall to none" (seed: u16, length: u8) {
+  var history = History.new(random_game(seed, 0)), rng = random.new(seed)
+  var rows: List<(Text, Size)> = [("start", history.now().routes().size)], fall: Size? = none
+  for _ in 0..length % 16 {
+    move = rng.choice(history.now().moves()) else break
+    had_route = history.now().has_route()
+    history.play(move)
+    count = history.now().routes().size
+    if count > 0 { fall = none } else if had_route { fall = rows.size }
+    if move is not :wait { rows.push((spell(move), count)) }
+  }
+
+  text = look_back(history)
+  lines = text.cut_text("\n\n").0.lines()[1..]
+  expect lines.size == rows.size
+  for index, (label, count) in rows {
+    expect "{lines[index].words().list().join(" ")} ".starts_with("{label} {count} ")
+    expect lines[index].contains("lost here") == (fall == index)
+  }
+
+  expect text.contains("The last route was lost here") == (fall is not none)
+  if fall is some(index) {
+    label = rows[index].0
+    who = if label.starts_with("shift") { "crocodiles" } else { "deer" }
+    expect text.contains("when the {who} chose \"{label}\"")
+  }
 }
