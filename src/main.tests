@@ -93,6 +93,95 @@ test "the options in the last line deal the same river" with scenarios {
   })
 }
 
+test "the person's side is the favorite, which for two people is the deer" with scenarios {
+  with_machine(() => {
+    expect transcript("--play {each("deer", "both")} --width creek --number 1", "")
+      .contains("creek 1, with 15 complete routes.\nWith the right moves, the deer can win it.")
+    expect transcript("--play crocodiles --width creek --number 1", "").contains(
+      "creek 1, with 6 complete routes.\nWith the right moves, the crocodiles can win it."
+    )
+  })
+}
+
+test "the computer is sly unless a gentle one is asked for" with scenarios {
+  with_machine(() => {
+    options = "--play deer --width creek --number 1"
+    var sly = Set<Text>(), gentle = Set<Text>()
+    for _ in 0..12 {
+      sly.add(transcript(options, "b"))
+      gentle.add(transcript("{options} --computer gentle", "b"))
+    }
+
+    expect sly.size == 1 and gentle.size > 1
+  })
+}
+
+test "during the duel, the routes aren't counted unless someone asks" with scenarios {
+  with_machine(() => {
+    (_, some(game)) = transcript(creek, "a,g left,look,order g,d,wait,hint,g,f")
+        .cut_text("can win it.")
+      else panic("no start")
+    (duel, some(_)) = game.cut_text("Complete routes after each move:") else panic("no ending")
+    expect not duel.contains("route")
+  })
+}
+
+test "looking and asking don't cost the turn" with scenarios {
+  with_machine(() => {
+    printed = transcript(creek, "look,,help,?,hint,routes,a")
+    expect printed.count("Counted: 0 of 7   Her orders: 1   Their patience: 2\n") == 3
+    expect printed.count(story.rules) == 3
+    expect printed.count("Deer's move: hop A, hop B, hop C\n") == 7
+    expect printed.contains("Kancil hops onto A.")
+  })
+}
+
+test "crocodiles who have no shift to make aren't asked, and nothing is said" with scenarios {
+  with_machine(() => {
+    printed = transcript(creek, "a,g left,b,f down,c")
+    expect printed.count("Crocodiles' move") == 2 and not printed.contains("lie still")
+    expect printed.contains(
+      "Their patience: 0\n\nDeer's move: hop D, hop E, hop F, order F, order G\n"
+    )
+  })
+}
+
+test "leaving calls the game off, and still shows the river and the ending" with scenarios {
+  with_machine(() => {
+    expect transcript(creek, each("a,g left,order g,b", "a,g left,order g,b,quit,wait"))
+      .ends_with("""
+        Counted: 2 of 7   Her orders: 0   Their patience: 1
+
+        The count is called off.
+
+        Complete routes after each move:
+          start           15 ===============
+          hop A           10 ==========
+          shift G left    12 ============
+          order G         10 ==========
+          hop B            5 =====
+
+        5 complete routes survive:
+          C D E F G bank
+          D C E F G bank
+          D C F E G bank
+          D E C F G bank
+          E D C F G bank
+
+        For the same river again: --play both --width creek --number 1
+
+        """)
+  })
+}
+
+test "the usual width is a river, and its numbers go from 0 to 4294967295" with scenarios {
+  with_machine(() => {
+    number = each(0, 4294967295)
+    printed = transcript("--play both --number {number}", "")
+    expect printed.contains("This is river {number},") and printed.contains("Counted: 0 of 9 ")
+  })
+}
+
 test "no typing makes it crash or hang" (lines: List<Text>) with scenarios {
   with_machine(() => {
     expect transcript(creek, lines.join(",")).contains("Counted: ")
@@ -101,6 +190,8 @@ test "no typing makes it crash or hang" (lines: List<Text>) with scenarios {
 
 test "a wrong option is refused" with scenarios {
   with_machine(() => {
-    expect run_command(each("--width ocean", "--number -1", "extra")).exit_code == 2
+    expect run_command(
+      each("--width ocean", "--number -1", "--number 4294967296", "extra")
+    ).exit_code == 2
   })
 }

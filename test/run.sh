@@ -8,3 +8,12 @@ set -eu
 test "$(grep -c "didn't understand" out)" = 2
 grep -q 'Kancil hops onto A' out
 grep -q 'The count is called off' out
+
+# Input that can't be read is an error, at the first question or during the game. A folder can be
+# opened, but not read.
+for options in '' '--play both'; do
+  code=0
+  "$PROGRAM" $options --width creek < . > out 2> err || code=$?
+  test "$code" = 2
+  grep -q '^crocodiles: .*standard input' err
+done
