@@ -46,3 +46,15 @@ test "sly crocodiles who have won still shift, but never give a route back" {
   expect chosen.all(move => not has_hope(game.after(move)))
   expect has_hope(game.after(shift("A", :up)))
 }
+
+test "a gentle deer keeps her hope, and only gives an order when she needs one" (seed: u16) {
+  var rng = random.new(seed)
+  for played in 0..12 {
+    game = random_game(seed, played)
+    if game.turn == :deer and not game.has_crossed and has_hope(game) {
+      move = choose_move(game, :gentle, edit rng)
+      expect has_hope(game.after(move))
+      expect (move is :order(_)) == not game.has_route()
+    }
+  }
+}

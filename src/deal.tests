@@ -8,9 +8,10 @@ test "each width gives a river that its favorite can win" {
   expect deer_can_force_win(game) == (favorite == :deer)
 }
 
-test "the widths are those in the README" {
+test "each width has its crocodiles, patience, orders and size" {
   expect Width.all.map(width => (width.name, width.crocodiles, width.patience, width.orders))
     == [("creek", 7, 2, 1), ("river", 9, 3, 1), ("flood", 12, 4, 2)]
+  expect Width.all.map(width => (width.rows, width.columns)) == [(3, 4), (4, 4), (4, 5)]
 }
 
 fn restarted(game: Game, patience: Size, orders: Size) -> Game {

@@ -55,6 +55,12 @@ test "a bar is only scaled when the longest wouldn't fit" {
   expect chart_line("hop A", 30, 60) == "  hop A           30 {"=".repeat(15)}"
 }
 
+test "the largest count sets the scale, even if a shift made it" {
+  var history = History.new(game_on("..GH .EF. ABCD"))
+  for move in [hop("A"), shift("D", :up)] { history.play(move) }
+  expect chart(history, none).lines().map(line => line.count("=")) == [11, 4, 30]
+}
+
 test "a crossing ends with the chart, since no route was lost and none is left to list" {
   moves = ["A", "B", "C", "D", "E"].flat_map(letter => [hop(letter), :wait]) + [:hop_ashore]
   expect look_back(played(moves)).ends_with("\n  hop E            1 =\n  bank             1 =")
@@ -63,9 +69,11 @@ test "a crossing ends with the chart, since no route was lost and none is left t
 test "the chart has each move's count, and marks the last fall to none" (seed: u16, length: u8) {
   var history = History.new(random_game(seed, 0)), rng = random.new(seed)
   var rows: List<(Text, Size)> = [("start", history.now().routes().size)], fall: Size? = none
+  var before_fall = copy history.now()
   for _ in 0..length % 16 {
     move = rng.choice(history.now().moves()) else break
     had_route = history.now().has_route()
+    if had_route { before_fall = history.now() }
     history.play(move)
     count = history.now().routes().size
     if count > 0 { fall = none } else if had_route { fall = rows.size }
@@ -84,6 +92,9 @@ test "the chart has each move's count, and marks the last fall to none" (seed: u
   if fall is some(index) {
     label = rows[index].0
     who = if label.starts_with("shift") { "crocodiles" } else { "deer" }
-    expect text.contains("when the {who} chose \"{label}\"")
+    expect text.contains("when the {who} chose \"{label}\":\n\n{picture.draw(before_fall)}\n")
+    expect before_fall.routes().any(route => {
+      text.contains("could have gone: {story.rest_of(route, before_fall)}")
+    })
   }
 }

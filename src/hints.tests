@@ -42,3 +42,15 @@ test "whoever can force a win gets it by hints, against careful play" (
 
   expect game.winner() == favorite
 }
+
+test "crocodiles shift if that wins, and keep their last patience if nothing does" (seed: u16) {
+  for played in 0..12 {
+    game = random_game(seed, played)
+    if game.turn == :deer or not has_hope(game.after(:wait)) { continue }
+    if game.moves().any(move => move is :shift(_, _) and is_winning(game, move)) {
+      expect hint(game) is some(:shift(_, _))
+    } else if game.patience == 1 {
+      expect hint(game) == :wait
+    }
+  }
+}

@@ -182,6 +182,14 @@ test "the usual width is a river, and its numbers go from 0 to 4294967295" with 
   })
 }
 
+test "without a number, the river is a random one" with scenarios {
+  with_machine(() => {
+    var starts = Set<Text>()
+    for _ in 0..3 { starts.add(transcript("--play both --width creek", "")) }
+    expect starts.size > 1
+  })
+}
+
 test "no typing makes it crash or hang" (lines: List<Text>) with scenarios {
   with_machine(() => {
     expect transcript(creek, lines.join(",")).contains("Counted: ")
