@@ -16,10 +16,11 @@ SPEC.md is a short brief, so these were decided here.
 2. The deer wins only by reaching the far bank with all of them counted.
 3. Every starting river has a complete route.
 4. A hint never offers a hop that already leaves no complete route.
-5. The routes that the computer shows are the ones that really survive, and the ending blames the
-   move that really lost the last one.
-6. Nobody cheats: each shift costs patience, each order is used up, a counted crocodile never
-   moves, and no two share a spot.
+5. The routes that the computer shows are the ones that really survive, each counted once, and the
+   ending blames the move that really lost the last one.
+6. Nobody cheats: a move is allowed only as README.md says, and only in turn. Each shift costs
+   patience and moves one crocodile by one space, once. Each order is used up, and puts one back at
+   its place. A counted crocodile never moves, and no two share a spot.
 
 ## Other rules that a player would notice
 - A river is dealt so that the person's side can force a win, but couldn't with one order (or one

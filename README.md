@@ -39,25 +39,33 @@ her count. The ending shows how many complete routes survived each move, and whe
 - **Anyone** can type `hint`, `routes`, `look`, `help` or `quit`.
 
 ## What's proved
+src/rules.stet and the end of src/river.stet state the rules for the proofs, apart from the game's
+code. The proofs are about moves and answers. They stop before typing is read or words are printed.
 - No crocodile is counted twice, a counted one never moves, and no two share a spot.
 - The deer wins only by reaching the far bank, along a complete route, with all of them counted.
-  She never loses while a route survives.
-- A hint is an allowed move, and never a hop that leaves no complete route. There's one
-  whenever the deer has hope. A side that can force a win still can after taking it.
-- The look-ahead says that the deer can force a win exactly when a careful deer can. Every game ends.
-- The computer only makes allowed moves, and a sly one never lets a forced win slip.
+  She loses only when she has no move, and never while a route survives. Every game ends.
+- A move is allowed exactly when the rules under "Playing" allow it, and the sides take turns as
+  those say.
+- A shift moves that one crocodile by one space and costs one patience, and no crocodile shifts
+  twice. An order puts that one crocodile back at its place, and is used up.
 - The route search finds every surviving route, once each, and nothing else.
 - The move that the ending blames had a route before it, and none at any time after.
-- A move is allowed exactly when the rules above say so, and the game goes on while there is one.
-- A shift moves that one crocodile by one space, costs one patience, and can't be repeated. An order
-  puts that one back at its place, and is used up. The sides take turns as the rules say.
+- A hint is an allowed move, and never a hop that leaves no complete route. During a game, only the
+  deer can go without one, and only when no route is left and her orders can't bring one back.
+- The look-ahead names the side that can force a win. That side still can after it takes a hint,
+  or after a sly computer moves for it. "Force a win" supposes a deer who only hops where a route
+  is left, so it promises the crocodiles nothing against one who gambles on a later order.
+- The computer only makes allowed moves.
 
 ## What's checked as it runs
-Every starting river has a complete route: the proved search checks each one, and a river without
-one is never dealt. In the same way, the proved look-ahead checks that each river is a close duel.
-Each move is checked against the rules before it's made.
+The proved search and look-ahead check each river before it's dealt. So every starting river has at
+least four complete routes, and its favored side can force a win, but couldn't with one order (or
+one patience) fewer. Each move is checked against the rules before it's made.
 
 ## What's only tested
-- That dealing finishes. A flood can take a second or two.
-- That hints lead your side to a win against the computer.
-- The rest of the computer's play, the reading of commands, and all the words and drawings.
+- That dealing finishes, with the right number of crocodiles. A flood can take a second or two.
+- That the person's side is the favored one, and that a whole game of hints beats the computer.
+- Which move a hint or the computer picks, beyond what's proved above.
+- Which reason is given for a refused move.
+- The reading of commands and options, the exit codes, and all that's printed: the words, the
+  drawings, the moves in the prompt, and the numbers in the status line, the routes and the ending.
