@@ -76,6 +76,22 @@ test "the sly crocodiles punish a hop that looks safe" with scenarios {
   })
 }
 
+// River 4 is drawn below. After her hop onto A, "C right" is the crocodiles' only sure win. "I
+// right" leaves no route, but she can hop on, and order I back once it's too late for them to
+// answer.
+//   G H I .
+//   E F . .
+//   . D . .
+//   A B C .
+test "the crocodiles aren't fooled by a deer who saves her order for later" with scenarios {
+  with_machine(() => {
+    expect not transcript("--play deer --number 4", "a,b,c,d,order i,e,f,g,h,i,bank")
+      .contains("THE DEER WINS")
+    expect transcript("--play deer --number 4", "a").contains("Crocodile C shifts right.")
+    expect transcript("--play both --number 4", "a,hint").contains("Hint: shift C right\n")
+  })
+}
+
 test "asks for a side until it gets one, and the computer takes the other" with scenarios {
   with_machine(() => {
     printed = transcript("--width creek", ",tiger,{each("c", " Crocodiles", "crocs")}")
