@@ -12,9 +12,14 @@ pub fn choose_move(game: Game, temper: Temper, edit rng: random.Rng) -> Move {
   proved require game.winner() is none
   claim is_legal(game, result)
 
-  // A sly computer never lets a win slip.
-  claim if temper == :sly and deer_wins(game) == (game.turn == :deer) {
-    deer_wins(game.after(result)) == deer_wins(game)
+  // Sly crocodiles never let a win slip, whatever the deer does.
+  claim if temper == :sly and game.turn == :crocodiles and not deer_wins(game, :bold) {
+    not deer_wins(game.after(result), :bold)
+  }
+
+  // With a careful deer, a sly computer keeps a win for either side.
+  claim if temper == :sly and deer_wins(game, :careful) == (game.turn == :deer) {
+    deer_wins(game.after(result), :careful) == deer_wins(game, :careful)
   }
 
   choice = match temper {
@@ -22,7 +27,7 @@ pub fn choose_move(game: Game, temper: Temper, edit rng: random.Rng) -> Move {
     :gentle => gentle_move(game, edit rng)
   }
 
-  prove if game.turn == :deer and deer_wins(game) { is_hopeful(game) } by {
+  prove if game.turn == :deer and deer_wins(game, :careful) { is_hopeful(game) } by {
     no_win_without_hope(game)
   }
 
@@ -33,12 +38,12 @@ pub fn choose_move(game: Game, temper: Temper, edit rng: random.Rng) -> Move {
 // Crocodiles who have already won go on splashing, so that their stillness doesn't give it away.
 fn bluff(game: Game, edit rng: random.Rng) -> Move? {
   claim if result is some(move) {
-    game.turn == :crocodiles and is_legal(game, move) and not deer_wins(game.after(move))
+    game.turn == :crocodiles and is_legal(game, move) and not deer_wins(game.after(move), :careful)
   }
 
   if game.turn == :deer { return none }
   harmless = game.moves().filter(move => not has_hope(game.after(move)))
-  prove every move in harmless { not deer_wins(game.after(move)) } by {
+  prove every move in harmless { not deer_wins(game.after(move), :careful) } by {
     no_win_without_hope(game.after(move))
   }
 

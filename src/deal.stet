@@ -24,12 +24,12 @@ pub fn deal(width: Width, number: Int, favorite: Player) -> Game {
   claim result.patience == width.patience and result.orders == width.orders
 
   // The favorite can force a win, but couldn't with one order or one patience fewer.
-  claim deer_wins(result) == (favorite == :deer)
+  claim deer_wins(result, :careful) == (favorite == :deer)
   claim match favorite {
     :deer => Game.start(result.river, width.patience, width.orders - 1) is some(closer)
-      and not deer_wins(closer)
+      and not deer_wins(closer, :careful)
     :crocodiles => Game.start(result.river, width.patience - 1, width.orders) is some(closer)
-      and deer_wins(closer)
+      and deer_wins(closer, :careful)
   }
 
   var rng = random.new(number)

@@ -18,9 +18,14 @@ pub fn hint(game: Game) -> Move? {
   claim (result is none) == (game.has_crossed or game.turn == :deer and not is_hopeful(game))
   claim if game.turn == :deer and result is some(move) { is_hopeful(game.after(move)) }
 
-  // A side that can force a win still can after taking the hint.
-  claim if result is some(move) and deer_wins(game) == (game.turn == :deer) {
-    deer_wins(game.after(move)) == deer_wins(game)
+  // Crocodiles who can win whatever she does still can after taking the hint.
+  claim if result is some(move) and game.turn == :crocodiles and not deer_wins(game, :bold) {
+    not deer_wins(game.after(move), :bold)
+  }
+
+  // With a careful deer, a side that can force a win still can after taking the hint.
+  claim if result is some(move) and deer_wins(game, :careful) == (game.turn == :deer) {
+    deer_wins(game.after(move), :careful) == deer_wins(game, :careful)
   }
 
   moves = careful_moves(game)
@@ -47,10 +52,12 @@ fn best_for_deer(game: Game, moves: [Move]) -> Move? {
     every move in moves { not is_hopeful(game.after(move)) }
   }
 
-  claim if result is some(move) and deer_wins(game) { deer_wins(game.after(move)) }
+  claim if result is some(move) and deer_wins(game, :careful) {
+    deer_wins(game.after(move), :careful)
+  }
 
   prove every move in moves {
-    if deer_wins(game.after(move)) { is_hopeful(game.after(move)) }
+    if deer_wins(game.after(move), :careful) { is_hopeful(game.after(move)) }
   } by {
     if move is not :hop(_) { no_win_without_hope(game.after(move)) }
   }
@@ -63,7 +70,9 @@ fn best_for_crocodiles(game: Game, moves: [Move]) -> Move? {
   proved require game.turn == :crocodiles and not game.has_crossed
   proved require every move: Move { moves.has(move) == is_legal(game, move) }
   claim result is some(move) and moves.has(move)
-  claim if result is some(move) and not deer_wins(game) { not deer_wins(game.after(move)) }
+  claim if result is some(move) and not deer_wins(game, :careful) {
+    not deer_wins(game.after(move), :careful)
+  }
 
   prove moves.has(:wait)
   if moves.first_where(move => not has_hope(game.after(move))) is some(fatal) {
@@ -75,7 +84,7 @@ fn best_for_crocodiles(game: Game, moves: [Move]) -> Move? {
   if moves.last_where(move => is_winning(game, move)) is some(winning) { return winning }
 
   // They can't force a win. So they narrow her choices, but save one shift for when she slips.
-  prove every move in moves { deer_wins(game.after(move)) }
+  prove every move in moves { deer_wins(game.after(move), :careful) }
 
   moves
     .filter(move => move is :wait or game.patience > 1)

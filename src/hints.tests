@@ -1,3 +1,4 @@
+import ./deal { deal }
 import ./game { Player }
 import ./lookahead { deer_can_force_win }
 import ./sketches { game_on, hop, order, random_game, shift }
@@ -52,5 +53,29 @@ test "crocodiles shift if that wins, and keep their last patience if nothing doe
     } else if game.patience == 1 {
       expect hint(game) == :wait
     }
+  }
+}
+
+// The model tries every move that the rules allow the deer, to the end of the game.
+fn can_get_across(game: Game, against_hints: Bool) -> Bool {
+  if game.winner() is some(winner) { return winner == :deer }
+  if game.turn == :deer {
+    return game.moves().any(move => can_get_across(game.after(move), against_hints))
+  }
+
+  replies: List<Move> = if against_hints {
+    [hint(game) else panic("no hint")]
+  } else {
+    game.moves()
+  }
+
+  replies.all(move => can_get_across(game.after(move), against_hints))
+}
+
+test "no deer gets past crocodiles who take hints, unless nothing could stop her" {
+  start = deal(:creek, each(1..=20), each(Player.all))
+  for first in start.moves() {
+    game = start.after(first)
+    expect can_get_across(game, against_hints: true) == can_get_across(game, against_hints: false)
   }
 }

@@ -5,6 +5,11 @@ import ./game { Game, Move }
 import ./routes { Route, survives }
 import ./rules { deer_wins, has_a_route, is_careful, is_hopeful, is_legal, moves_left }
 
+// A careful deer only hops where a route is left, as her hints must. A bold one, as a person may
+// be, also hops where none is, and brings one back with a later order. That wins some games that
+// care can't, so the crocodiles are only sure of a win if it beats a bold deer.
+pub type Style = careful | bold
+
 // Returns the allowed moves, less the hops that leave no complete route.
 pub fn careful_moves(game: Game) -> List<Move> {
   claim every move in result { game.allows(move) }
@@ -31,7 +36,7 @@ pub fn has_hope(game: Game) -> Bool {
 }
 
 pub fn deer_can_force_win(game: Game) -> Bool {
-  claim result == deer_wins(game)
+  claim result == deer_wins(game, :careful)
 
   // With an order for each shift to come, she can undo them one by one.
   if game.orders >= game.patience and game.has_route() {
@@ -45,13 +50,15 @@ pub fn deer_can_force_win(game: Game) -> Bool {
     :deer => {
       moves = careful_moves(game)
       for at, move in moves {
-        invariant every tried in moves[..at] { not deer_wins(game.after(tried)) }
+        invariant every tried in moves[..at] { not deer_wins(game.after(tried), :careful) }
 
         if deer_can_force_win(game.after(move)) { return true }
       }
 
       prove every move: Move {
-        if is_careful(game, move) { moves.has(move) and not deer_wins(game.after(move)) }
+        if is_careful(game, move) {
+          moves.has(move) and not deer_wins(game.after(move), :careful)
+        }
       }
 
       false
@@ -67,13 +74,13 @@ pub fn deer_can_force_win(game: Game) -> Bool {
       }
 
       for at, reply in replies {
-        invariant every i in 0..at { deer_wins(game.after(moves[i])) }
+        invariant every i in 0..at { deer_wins(game.after(moves[i]), :careful) }
 
         if not deer_can_force_win(reply) { return false }
       }
 
       prove every move: Move {
-        if is_legal(game, move) { moves.has(move) and deer_wins(game.after(move)) }
+        if is_legal(game, move) { moves.has(move) and deer_wins(game.after(move), :careful) }
       }
 
       true
@@ -83,7 +90,7 @@ pub fn deer_can_force_win(game: Game) -> Bool {
 
 // Says whether whoever makes this move can force a win after it.
 pub fn is_winning(game: Game, move: Move) -> Bool {
-  claim result == (deer_wins(game.after(move)) == (game.turn == :deer))
+  claim result == (deer_wins(game.after(move), :careful) == (game.turn == :deer))
 
   deer_can_force_win(game.after(move)) == (game.turn == :deer)
 }

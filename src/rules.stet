@@ -1,6 +1,7 @@
 // The rules as README.md gives them. These terms are only for claims, and share no code with the
 // game, so that one slip can't change both.
 import ./game { Game, Move, Player }
+import ./lookahead { Style }
 import ./river { Crocodile, Direction, River, Spot, touch }
 import ./routes { Route, survives }
 
@@ -80,6 +81,14 @@ pub spec fn is_careful(game: Game, move: Move) -> Bool {
   is_legal(game, move) and (move is not :hop(_) or has_a_route(game.after(move)))
 }
 
+// A bold deer may make any move that the rules allow.
+pub spec fn suits(game: Game, move: Move, style: Style) -> Bool {
+  match style {
+    :careful => is_careful(game, move)
+    :bold => is_legal(game, move)
+  }
+}
+
 // No game lasts longer than this, since every move makes it smaller.
 pub spec fn moves_left(game: Game) -> Int {
   if game.has_crossed { return 0 }
@@ -87,15 +96,17 @@ pub spec fn moves_left(game: Game) -> Int {
   2 * (game.river.spots.size - game.counted.size) + answers + game.orders + 1
 }
 
-// A careful deer can get across, whatever the crocodiles do.
-pub spec fn deer_wins(game: Game) -> Bool {
+// A deer of this style can get across, whatever the crocodiles do.
+pub spec fn deer_wins(game: Game, style: Style) -> Bool {
   decreases moves_left(game)
 
   if game.has_crossed { return true }
   match game.turn {
-    :deer => any move: Move { is_careful(game, move) and deer_wins(game.after(move)) }
+    :deer => any move: Move {
+      suits(game, move, style) and deer_wins(game.after(move), style)
+    }
     :crocodiles => every move: Move {
-      if is_legal(game, move) { deer_wins(game.after(move)) }
+      if is_legal(game, move) { deer_wins(game.after(move), style) }
     }
   }
 }

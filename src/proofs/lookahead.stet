@@ -4,7 +4,7 @@ part of lookahead
 // She follows the route, and answers each shift by ordering that crocodile straight back.
 proof fn orders_undo_shifts(game: Game, route: Route) {
   require game.orders >= game.patience, survives(game.river, game.counted, route)
-  claim deer_wins(game)
+  claim deer_wins(game, :careful)
   decreases moves_left(game)
 
   if game.has_crossed { return }
@@ -12,7 +12,7 @@ proof fn orders_undo_shifts(game: Game, route: Route) {
     orders_undo_shifts(game.after(next_step(game, route)), route)
   } else {
     prove every move: Move {
-      if is_legal(game, move) { deer_wins(game.after(move)) }
+      if is_legal(game, move) { deer_wins(game.after(move), :careful) }
     } by {
       if is_legal(game, move) {
         next = game.after(move)
@@ -32,15 +32,15 @@ proof fn orders_undo_shifts(game: Game, route: Route) {
 // A winning turn is some orders and then a careful hop or the landing, which shows a route.
 pub proof fn no_win_without_hope(game: Game) {
   require game.turn == :deer
-  claim if deer_wins(game) { is_hopeful(game) }
+  claim if deer_wins(game, :careful) { is_hopeful(game) }
   decreases game.orders
 
   if game.has_crossed { return }
 
   prove every move: Move {
-    if is_careful(game, move) and deer_wins(game.after(move)) { is_hopeful(game) }
+    if is_careful(game, move) and deer_wins(game.after(move), :careful) { is_hopeful(game) }
   } by {
-    if is_careful(game, move) and deer_wins(game.after(move)) {
+    if is_careful(game, move) and deer_wins(game.after(move), :careful) {
       if move is :order(_) { no_win_without_hope(game.after(move)) }
     }
   }
@@ -48,10 +48,10 @@ pub proof fn no_win_without_hope(game: Game) {
 
 proof fn enough_orders_win(game: Game) {
   require game.orders >= game.patience, has_a_route(game)
-  claim deer_wins(game)
+  claim deer_wins(game, :careful)
 
   prove every route: Route {
-    if survives(game.river, game.counted, route) { deer_wins(game) }
+    if survives(game.river, game.counted, route) { deer_wins(game, :careful) }
   } by {
     orders_undo_shifts(game, route)
   }
