@@ -26,7 +26,10 @@ SPEC.md is a short brief, so these were decided here.
 - A river is dealt so that the person's side can force a win, but couldn't with one order (or one
   patience) fewer. With two people, that side is the deer. So a number gives the crocodiles' player
   a different river.
-- "Force a win" supposes that the deer only makes hops that leave a route, as hints do.
+- Dealing supposes a careful deer, who only makes hops that leave a route, as her hints and the
+  computer's deer do.
+- The crocodiles' hints, and a sly computer's crocodiles, choose a win against any deer if there is
+  one, and otherwise one against a careful deer.
 - A starting river has at least four complete routes. Numbers go from 0 to 4294967295, and two
   numbers may give the same river.
 - After the start, the count of routes is only shown when someone asks, and in the ending.

@@ -52,15 +52,18 @@ code. The proofs are about moves and answers. They stop before typing is read or
 - The move that the ending blames had a route before it, and none at any time after.
 - A hint is an allowed move, and never a hop that leaves no complete route. During a game, only the
   deer can go without one, and only when no route is left and her orders can't bring one back.
-- The look-ahead names the side that can force a win. That side still can after it takes a hint,
-  or after a sly computer moves for it. "Force a win" supposes a deer who only hops where a route
-  is left, so it promises the crocodiles nothing against one who gambles on a later order.
+- Crocodiles who can force a win, whatever the deer does, still can after they take a hint, or after
+  a sly computer moves for them.
+- The same goes for either side if the deer is *careful*, and only hops where a route is left. A
+  *bold* deer can win some other games, by hopping where none is and giving her order later. Hints
+  never offer such a hop, so they can miss that kind of win.
+- The look-ahead names the side that can force a win, with either kind of deer.
 - The computer only makes allowed moves.
 
 ## What's checked as it runs
 The proved search and look-ahead check each river before it's dealt. So every starting river has at
-least four complete routes, and its favored side can force a win, but couldn't with one order (or
-one patience) fewer. Each move is checked against the rules before it's made.
+least four complete routes. With a careful deer, its favored side can force a win, but couldn't with
+one order (or one patience) fewer. Each move is checked against the rules before it's made.
 
 ## What's only tested
 - That dealing finishes, with the right number of crocodiles. A flood can take a second or two.

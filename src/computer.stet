@@ -2,7 +2,7 @@
 import random
 import ./game { Game, Move }
 import ./hints { hint }
-import ./lookahead { careful_moves, has_hope, no_win_without_hope }
+import ./lookahead { Style, careful_moves, has_hope, no_win_without_hope }
 import ./rules { deer_wins, is_hopeful, is_legal }
 
 // A sly computer takes its own hints. A gentle one doesn't look ahead.
@@ -28,7 +28,7 @@ pub fn choose_move(game: Game, temper: Temper, edit rng: random.Rng) -> Move {
   }
 
   prove if game.turn == :deer and deer_wins(game, :careful) { is_hopeful(game) } by {
-    no_win_without_hope(game)
+    no_win_without_hope(game, :careful)
   }
 
   // A deer with no hope left keeps counting for as long as she can.
@@ -38,13 +38,17 @@ pub fn choose_move(game: Game, temper: Temper, edit rng: random.Rng) -> Move {
 // Crocodiles who have already won go on splashing, so that their stillness doesn't give it away.
 fn bluff(game: Game, edit rng: random.Rng) -> Move? {
   claim if result is some(move) {
-    game.turn == :crocodiles and is_legal(game, move) and not deer_wins(game.after(move), :careful)
+    game.turn == :crocodiles
+      and is_legal(game, move)
+      and every style: Style { not deer_wins(game.after(move), style) }
   }
 
   if game.turn == :deer { return none }
   harmless = game.moves().filter(move => not has_hope(game.after(move)))
-  prove every move in harmless { not deer_wins(game.after(move), :careful) } by {
-    no_win_without_hope(game.after(move))
+  prove every move in harmless {
+    every style: Style { not deer_wins(game.after(move), style) }
+  } by {
+    no_win_without_hope(game.after(move), style)
   }
 
   if harmless.has(:wait) and rng.chance(0.5) { rng.choice(harmless) } else { none }

@@ -53,13 +53,13 @@ fn scatter(width: Width, edit rng: random.Rng) -> River {
 // The favorite can force a win, but couldn't with one order or one shift fewer.
 fn is_close_duel(game: Game, favorite: Player) -> Bool {
   match favorite {
-    :deer =>
-      deer_can_force_win(game) and not deer_wins_with(game.river, game.patience, game.orders - 1)
-    :crocodiles =>
-      not deer_can_force_win(game) and deer_wins_with(game.river, game.patience - 1, game.orders)
+    :deer => deer_can_force_win(game, :careful)
+      and not deer_wins_with(game.river, game.patience, game.orders - 1)
+    :crocodiles => not deer_can_force_win(game, :careful)
+      and deer_wins_with(game.river, game.patience - 1, game.orders)
   }
 }
 
 fn deer_wins_with(river: River, patience: Size, orders: Size) -> Bool {
-  Game.start(river, patience, orders) is some(game) and deer_can_force_win(game)
+  Game.start(river, patience, orders) is some(game) and deer_can_force_win(game, :careful)
 }

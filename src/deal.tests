@@ -5,7 +5,7 @@ test "each width gives a river that its favorite can win" {
   expect game.river.crocodile_count() == width.crocodiles
   expect game.patience == width.patience and game.orders == width.orders
   expect game.routes().size >= 4
-  expect deer_can_force_win(game) == (favorite == :deer)
+  expect deer_can_force_win(game, :careful) == (favorite == :deer)
 }
 
 test "each width has its crocodiles, patience, orders and size" {
@@ -20,12 +20,12 @@ fn restarted(game: Game, patience: Size, orders: Size) -> Game {
 
 test "with one order fewer, the deer would lose her river" {
   game = deal(each(Width.creek, Width.river), each(1..=4), :deer)
-  expect not deer_can_force_win(restarted(game, game.patience, game.orders - 1))
+  expect not deer_can_force_win(restarted(game, game.patience, game.orders - 1), :careful)
 }
 
 test "with one patience fewer, the crocodiles would lose theirs" {
   game = deal(each(Width.creek, Width.river), each(1..=4), :crocodiles)
-  expect deer_can_force_win(restarted(game, game.patience - 1, game.orders))
+  expect deer_can_force_win(restarted(game, game.patience - 1, game.orders), :careful)
 }
 
 test "a number always gives the same river" (number: u32) {

@@ -1,6 +1,8 @@
 // Chooses the move to suggest to whoever's turn it is.
 import ./game { Game, Move }
-import ./lookahead { careful_moves, has_hope, hope_lasts, is_winning, no_win_without_hope }
+import ./lookahead {
+  boldness_loses_nothing, careful_moves, has_hope, hope_lasts, is_winning, no_win_without_hope,
+}
 import ./river { Crocodile }
 import ./routes { Route, survives }
 import ./rules { deer_wins, is_careful, is_hopeful, is_legal }
@@ -59,10 +61,10 @@ fn best_for_deer(game: Game, moves: [Move]) -> Move? {
   prove every move in moves {
     if deer_wins(game.after(move), :careful) { is_hopeful(game.after(move)) }
   } by {
-    if move is not :hop(_) { no_win_without_hope(game.after(move)) }
+    if move is not :hop(_) { no_win_without_hope(game.after(move), :careful) }
   }
 
-  moves.first_where(move => is_winning(game, move))
+  moves.first_where(move => is_winning(game, move, :careful))
     else moves.first_where(move => has_hope(game.after(move)))
 }
 
@@ -74,14 +76,18 @@ fn best_for_crocodiles(game: Game, moves: [Move]) -> Move? {
     not deer_wins(game.after(move), :careful)
   }
 
+  claim if result is some(move) and not deer_wins(game, :bold) {
+    not deer_wins(game.after(move), :bold)
+  }
+
   prove moves.has(:wait)
   if moves.first_where(move => not has_hope(game.after(move))) is some(fatal) {
-    proof no_win_without_hope(game.after(fatal))
+    proof no_win_without_hope(game.after(fatal), :careful)
+    proof no_win_without_hope(game.after(fatal), :bold)
     return fatal
   }
 
-  // Waiting is listed first. If a shift wins too, it makes the livelier game.
-  if moves.last_where(move => is_winning(game, move)) is some(winning) { return winning }
+  if win_for_crocodiles(game, moves) is some(winning) { return winning }
 
   // They can't force a win. So they narrow her choices, but save one shift for when she slips.
   prove every move in moves { deer_wins(game.after(move), :careful) }
@@ -89,4 +95,43 @@ fn best_for_crocodiles(game: Game, moves: [Move]) -> Move? {
   moves
     .filter(move => move is :wait or game.patience > 1)
     .min_by(move => game.after(move).routes().size)
+}
+
+// A sure win comes first. Without one, they may still beat a careful deer, such as the computer's.
+// Waiting is listed first. If a shift wins too, it makes the livelier game.
+fn win_for_crocodiles(game: Game, moves: [Move]) -> Move? {
+  proved require game.turn == :crocodiles and not game.has_crossed
+  proved require every move: Move { moves.has(move) == is_legal(game, move) }
+  claim (result is none) == deer_wins(game, :careful)
+  claim if result is some(move) {
+    moves.has(move) and not deer_wins(game.after(move), :careful)
+  }
+
+  claim if not deer_wins(game, :bold) {
+    result is some(move) and not deer_wins(game.after(move), :bold)
+  }
+
+  proof boldness_loses_nothing(game)
+
+  var found: Move? = none
+  for at, move in reverse moves {
+    invariant every tried in moves[at..] { deer_wins(game.after(tried), :bold) }
+    invariant if found is some(winning) {
+      moves.has(winning) and not deer_wins(game.after(winning), :careful)
+    } else {
+      every tried in moves[at..] { deer_wins(game.after(tried), :careful) }
+    }
+
+    // What can't stop a careful deer can't stop a bold one, which saves the slower search.
+    proof boldness_loses_nothing(game.after(move))
+    if not is_winning(game, move, :careful) { continue }
+    if is_winning(game, move, :bold) { return move }
+    found = found else move
+  }
+
+  prove every move: Move {
+    if is_legal(game, move) { moves.has(move) and deer_wins(game.after(move), :bold) }
+  }
+
+  found
 }

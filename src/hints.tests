@@ -33,7 +33,7 @@ test "whoever can force a win gets it by hints, against careful play" (
   choices: List<u8>,
 ) {
   var game = random_game(seed, 0), replies = copy choices
-  favorite: Player = if deer_can_force_win(game) { :deer } else { :crocodiles }
+  favorite: Player = if deer_can_force_win(game, :careful) { :deer } else { :crocodiles }
   while game.winner() is none {
     careful = careful_moves(game)
     moves = if careful.is_empty() { game.moves() } else { careful }
@@ -48,7 +48,7 @@ test "crocodiles shift if that wins, and keep their last patience if nothing doe
   for played in 0..12 {
     game = random_game(seed, played)
     if game.turn == :deer or not has_hope(game.after(:wait)) { continue }
-    if game.moves().any(move => move is :shift(_, _) and is_winning(game, move)) {
+    if game.moves().any(move => move is :shift(_, _) and is_winning(game, move, :careful)) {
       expect hint(game) is some(:shift(_, _))
     } else if game.patience == 1 {
       expect hint(game) == :wait

@@ -1,13 +1,14 @@
-// Works out who wins with best play, when the deer is careful: she only hops where a route is left.
+// Works out who wins with best play.
 part proofs/lookahead
 
 import ./game { Game, Move }
+import ./river { Crocodile }
 import ./routes { Route, survives }
-import ./rules { deer_wins, has_a_route, is_careful, is_hopeful, is_legal, moves_left }
+import ./rules { deer_wins, has_a_route, is_careful, is_hopeful, is_legal, moves_left, suits }
 
-// A careful deer only hops where a route is left, as her hints must. A bold one, as a person may
-// be, also hops where none is, and brings one back with a later order. That wins some games that
-// care can't, so the crocodiles are only sure of a win if it beats a bold deer.
+// A careful deer only hops where a route is left, as her hints must. A bold one also hops where
+// none is, and brings one back with a later order. That wins some games that care can't, so the
+// crocodiles are only sure of a win if it beats a bold deer.
 pub type Style = careful | bold
 
 // Returns the allowed moves, less the hops that leave no complete route.
@@ -35,12 +36,12 @@ pub fn has_hope(game: Game) -> Bool {
   false
 }
 
-pub fn deer_can_force_win(game: Game) -> Bool {
-  claim result == deer_wins(game, :careful)
+pub fn deer_can_force_win(game: Game, style: Style) -> Bool {
+  claim result == deer_wins(game, style)
 
   // With an order for each shift to come, she can undo them one by one.
   if game.orders >= game.patience and game.has_route() {
-    proof enough_orders_win(game)
+    proof enough_orders_win(game, style)
     return true
   }
 
@@ -48,17 +49,15 @@ pub fn deer_can_force_win(game: Game) -> Bool {
 
   match game.turn {
     :deer => {
-      moves = careful_moves(game)
+      moves = if style == :careful { careful_moves(game) } else { game.moves() }
       for at, move in moves {
-        invariant every tried in moves[..at] { not deer_wins(game.after(tried), :careful) }
+        invariant every tried in moves[..at] { not deer_wins(game.after(tried), style) }
 
-        if deer_can_force_win(game.after(move)) { return true }
+        if deer_can_force_win(game.after(move), style) { return true }
       }
 
       prove every move: Move {
-        if is_careful(game, move) {
-          moves.has(move) and not deer_wins(game.after(move), :careful)
-        }
+        if suits(game, move, style) { moves.has(move) and not deer_wins(game.after(move), style) }
       }
 
       false
@@ -69,18 +68,18 @@ pub fn deer_can_force_win(game: Game) -> Bool {
 
       // The first test isn't needed for the answer, but it often saves the whole search.
       if replies.first_where(reply => not has_hope(reply)) is some(hopeless) {
-        proof no_win_without_hope(hopeless)
+        proof no_win_without_hope(hopeless, style)
         return false
       }
 
       for at, reply in replies {
-        invariant every i in 0..at { deer_wins(game.after(moves[i]), :careful) }
+        invariant every i in 0..at { deer_wins(game.after(moves[i]), style) }
 
-        if not deer_can_force_win(reply) { return false }
+        if not deer_can_force_win(reply, style) { return false }
       }
 
       prove every move: Move {
-        if is_legal(game, move) { moves.has(move) and deer_wins(game.after(move), :careful) }
+        if is_legal(game, move) { moves.has(move) and deer_wins(game.after(move), style) }
       }
 
       true
@@ -89,8 +88,8 @@ pub fn deer_can_force_win(game: Game) -> Bool {
 }
 
 // Says whether whoever makes this move can force a win after it.
-pub fn is_winning(game: Game, move: Move) -> Bool {
-  claim result == (deer_wins(game.after(move), :careful) == (game.turn == :deer))
+pub fn is_winning(game: Game, move: Move, style: Style) -> Bool {
+  claim result == (deer_wins(game.after(move), style) == (game.turn == :deer))
 
-  deer_can_force_win(game.after(move)) == (game.turn == :deer)
+  deer_can_force_win(game.after(move), style) == (game.turn == :deer)
 }

@@ -2,17 +2,17 @@
 part of lookahead
 
 // She follows the route, and answers each shift by ordering that crocodile straight back.
-proof fn orders_undo_shifts(game: Game, route: Route) {
+proof fn orders_undo_shifts(game: Game, route: Route, style: Style) {
   require game.orders >= game.patience, survives(game.river, game.counted, route)
-  claim deer_wins(game, :careful)
+  claim deer_wins(game, style)
   decreases moves_left(game)
 
   if game.has_crossed { return }
   if game.turn == :deer {
-    orders_undo_shifts(game.after(next_step(game, route)), route)
+    orders_undo_shifts(game.after(next_step(game, route)), route, style)
   } else {
     prove every move: Move {
-      if is_legal(game, move) { deer_wins(game.after(move), :careful) }
+      if is_legal(game, move) { deer_wins(game.after(move), style) }
     } by {
       if is_legal(game, move) {
         next = game.after(move)
@@ -20,40 +20,84 @@ proof fn orders_undo_shifts(game: Game, route: Route) {
           // It hadn't shifted before, so the order returns it to the spot that it has just left.
           prove game.river.spots[crocodile] == game.homes[crocodile]
           undone = next.after(:order(crocodile))
-          orders_undo_shifts(undone, route)
+          orders_undo_shifts(undone, route, style)
         } else {
-          orders_undo_shifts(next, route)
+          orders_undo_shifts(next, route, style)
         }
       }
     }
   }
 }
 
-// A winning turn is some orders and then a careful hop or the landing, which shows a route.
-pub proof fn no_win_without_hope(game: Game) {
+// If she has no hope, the crocodiles only have to wait, since no move of hers can make any.
+pub proof fn no_win_without_hope(game: Game, style: Style) {
   require game.turn == :deer
-  claim if deer_wins(game, :careful) { is_hopeful(game) }
-  decreases game.orders
+  claim if deer_wins(game, style) { is_hopeful(game) }
+  decreases moves_left(game)
 
   if game.has_crossed { return }
 
   prove every move: Move {
-    if is_careful(game, move) and deer_wins(game.after(move), :careful) { is_hopeful(game) }
+    if is_legal(game, move) and deer_wins(game.after(move), style) { is_hopeful(game) }
   } by {
-    if is_careful(game, move) and deer_wins(game.after(move), :careful) {
-      if move is :order(_) { no_win_without_hope(game.after(move)) }
+    if is_legal(game, move) and deer_wins(game.after(move), style) {
+      if move is :hop_ashore { prove survives(game.river, game.counted, game.counted) }
+      if move is :order(_) { no_win_without_hope(game.after(move), style) }
+      if move is :hop(crocodile) {
+        prove is_legal(game.after(move), :wait)
+        later = game.after(move).after(:wait)
+        no_win_without_hope(later, style)
+        hops_make_no_hope(game, crocodile, later)
+      }
     }
   }
 }
 
-proof fn enough_orders_win(game: Game) {
-  require game.orders >= game.patience, has_a_route(game)
-  claim deer_wins(game, :careful)
+// Any orders that bring a route back after a hop would have done so before it.
+proof fn hops_make_no_hope(game: Game, hopped: Crocodile, later: Game) {
+  require game.turn == :deer, not game.has_crossed, later.counted == game.counted + [hopped]
+  require later.river == game.river, later.homes == game.homes, later.orders == game.orders
+  claim if is_hopeful(later) { is_hopeful(game) }
+  decreases game.orders
 
   prove every route: Route {
-    if survives(game.river, game.counted, route) { deer_wins(game, :careful) }
+    if survives(later.river, later.counted, route) { survives(game.river, game.counted, route) }
+  }
+
+  prove every move: Move {
+    if move is :order(_) and is_legal(later, move) and is_hopeful(later.after(move)) {
+      is_hopeful(game)
+    }
   } by {
-    orders_undo_shifts(game, route)
+    if move is :order(_) and is_legal(later, move) {
+      prove is_legal(game, move)
+      hops_make_no_hope(game.after(move), hopped, later.after(move))
+    }
+  }
+}
+
+// A bold deer can make every move that a careful one can.
+pub proof fn boldness_loses_nothing(game: Game) {
+  claim if deer_wins(game, :careful) { deer_wins(game, :bold) }
+  decreases moves_left(game)
+
+  prove every move: Move {
+    if is_legal(game, move) and deer_wins(game.after(move), :careful) {
+      deer_wins(game.after(move), :bold)
+    }
+  } by {
+    if is_legal(game, move) { boldness_loses_nothing(game.after(move)) }
+  }
+}
+
+proof fn enough_orders_win(game: Game, style: Style) {
+  require game.orders >= game.patience, has_a_route(game)
+  claim deer_wins(game, style)
+
+  prove every route: Route {
+    if survives(game.river, game.counted, route) { deer_wins(game, style) }
+  } by {
+    orders_undo_shifts(game, route, style)
   }
 }
 
