@@ -38,6 +38,14 @@ test "blames a shift, and names the order that would have undone it" {
   expect text.ends_with("there was a way back, beginning with \"order D\".")
 }
 
+test "blames a hop, and names the order that would have mended it on her next turn" {
+  var history = History.new(game_on(".EFG ..CD .AB."))
+  for move in [hop("A"), shift("D", :down), hop("C"), :wait, hop("F")] { history.play(move) }
+  text = look_back(history)
+  expect text.contains("when the deer chose \"hop C\"")
+  expect text.ends_with("there was a way back, beginning with \"order D\".")
+}
+
 test "a loss that was mended isn't the last" {
   mended = [hop("A"), shift("D", :left), order("D")]
   expect played(mended).fatal_move() is none
