@@ -106,3 +106,27 @@ test "the chart has each move's count, and marks the last fall to none" (seed: u
     })
   }
 }
+
+// Plays every game from here. `offered` is her first hint since she last had a route.
+fn check_ways_back(history: History, offered: Move?) {
+  game = history.now()
+  advice = if game.turn == :deer { hint(game) } else { none }
+  way_back = if game.has_route() { none } else { offered else advice }
+
+  text = look_back(history)
+  if way_back is some(move) {
+    expect text.ends_with("a way back, beginning with \"{spell(move)}\".")
+  } else {
+    expect not text.contains("way back")
+  }
+
+  for move in game.moves() {
+    var next = copy history
+    next.play(move)
+    check_ways_back(next, way_back)
+  }
+}
+
+test "wherever a game stops, the ending names the way back that a hint would have offered" {
+  check_ways_back(History.new(game_on(each(".DE .C. AB.", "DEF .BC A.."))), none)
+}
