@@ -35,6 +35,8 @@ SPEC.md is a short brief, so these were decided here.
 - After the start, the count of routes is only shown when someone asks, and in the ending.
 - She may give several orders in one turn, and she hasn't lost while she can give one.
 - When only an order can bring a route back, the hint offers the order, and no hop.
+- If orders could have brought a route back on any turn after the last was lost, the ending names
+  the first that she could have given.
 - If the crocodiles have no shift to make, their turn passes without a word.
 - A refused or misunderstood line doesn't cost the turn. An empty line draws the river again.
 - `quit` or the end of input calls the game off with no winner, and still shows the ending.

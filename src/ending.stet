@@ -54,13 +54,12 @@ fn describe_loss(history: History, index: Size) -> Text {
 
     Until then, she could have gone: {story.rest_of(route, before)}
     """
-    + missed_rescue(history.positions[index + 1])
+    + missed_rescue(history.positions[index + 1..])
 }
 
-fn missed_rescue(after: Game) -> Text {
-  if has_hope(after) and hint(after) is some(rescue) {
-    "\nEven after that, there was a way back, beginning with \"{spell(rescue)}\"."
-  } else {
-    ""
-  }
+// She can only give orders on her turn, so the way back may not open until a later position.
+fn missed_rescue(later: [Game]) -> Text {
+  chance = later.first_where(position => has_hope(position)) else return ""
+  rescue = hint(chance) else panic("a deer with hope has a hint")
+  "\nEven after that, there was a way back, beginning with \"{spell(rescue)}\"."
 }
