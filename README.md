@@ -58,7 +58,8 @@ code. The proofs are about moves and answers. They stop before typing is read or
   *bold* deer can win some other games, by hopping where none is and giving her order later. Hints
   never offer such a hop, so they can miss that kind of win.
 - The look-ahead names the side that can force a win, with either kind of deer.
-- The computer only makes allowed moves.
+- The computer only makes allowed moves. Its deer is careful for as long as a route survives or her
+  orders can bring one back.
 
 ## What's checked as it runs
 The proved search and look-ahead check each river before it's dealt. So every starting river has at

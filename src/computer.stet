@@ -2,8 +2,8 @@
 import random
 import ./game { Game, Move }
 import ./hints { hint }
-import ./lookahead { Style, careful_moves, has_hope, no_win_without_hope }
-import ./rules { deer_wins, is_hopeful, is_legal }
+import ./lookahead { Style, careful_moves, has_hope, no_win_without_hope, routes_need_no_order }
+import ./rules { deer_wins, is_careful, is_hopeful, is_legal }
 
 // A sly computer takes its own hints. A gentle one doesn't look ahead.
 pub type Temper = sly | gentle
@@ -11,6 +11,9 @@ pub type Temper = sly | gentle
 pub fn choose_move(game: Game, temper: Temper, edit rng: random.Rng) -> Move {
   proved require game.winner() is none
   claim is_legal(game, result)
+
+  // The crocodiles' rivers are dealt to beat a careful deer, so she is one until she has lost.
+  claim if game.turn == :deer and is_hopeful(game) { is_careful(game, result) }
 
   // Sly crocodiles never let a win slip, whatever the deer does.
   claim if temper == :sly and game.turn == :crocodiles and not deer_wins(game, :bold) {
@@ -55,11 +58,16 @@ fn bluff(game: Game, edit rng: random.Rng) -> Move? {
 }
 
 fn gentle_move(game: Game, edit rng: random.Rng) -> Move? {
+  proved require not game.has_crossed
+  claim if result is some(move) { is_careful(game, move) }
+  claim if game.turn == :deer and is_hopeful(game) { result is not none }
+
   match game.turn {
     :crocodiles => if rng.chance(0.5) { :wait } else { rng.choice(game.moves()) }
     :deer => {
       // She only gives an order when she needs one.
       has_route = game.has_route()
+      proof routes_need_no_order(game)
       rng.choice(careful_moves(game).filter(move => {
         if move is :order(_) { not has_route and has_hope(game.after(move)) } else { true }
       }))

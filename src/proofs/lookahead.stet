@@ -129,6 +129,25 @@ pub proof fn hope_lasts(game: Game) {
   }
 }
 
+pub proof fn routes_need_no_order(game: Game) {
+  require game.turn == :deer, not game.has_crossed
+  claim if has_a_route(game) {
+    any move: Move { is_careful(game, move) and move is not :order(_) }
+  }
+
+  prove every route: Route {
+    if survives(game.river, game.counted, route) {
+      any move: Move { is_careful(game, move) and move is not :order(_) }
+    }
+  } by {
+    if survives(game.river, game.counted, route) {
+      move = next_step(game, route)
+      prove survives(game.after(move).river, game.after(move).counted, route)
+      prove is_careful(game, move)
+    }
+  }
+}
+
 spec fn next_step(game: Game, route: Route) -> Move {
   if game.counted.size < route.size { :hop(route[game.counted.size]) } else { :hop_ashore }
 }
