@@ -40,4 +40,5 @@ SPEC.md is a short brief, so these were decided here.
 - If the crocodiles have no shift to make, their turn passes without a word.
 - A refused or misunderstood line doesn't cost the turn. An empty line draws the river again.
 - `quit` or the end of input calls the game off with no winner, and still shows the ending.
-- The exit code is 0 whoever wins, and 2 for a wrong option or input that can't be read.
+- The exit code is 0 whoever wins, and 2 for a wrong option or input that can't be read. It's 101
+  if output can't be written, and 141 if it goes to a pipe that has closed.

@@ -1,5 +1,5 @@
 #!/bin/sh
-# Gives the built program, $PROGRAM, input that no family would type.
+# Gives the built program, $PROGRAM, input that no family would type, and output that fails.
 set -eu
 
 # Bytes that aren't text, and a line of 20 MB, are only misunderstood.
@@ -17,3 +17,17 @@ for options in '' '--play both'; do
   test "$code" = 2
   grep -q '^crocodiles: .*standard input' err
 done
+
+# Output that can't be written is reported.
+if [ -w /dev/full ]; then
+  code=0
+  "$PROGRAM" --play both --width creek < /dev/null > /dev/full 2> err || code=$?
+  test "$code" = 101
+  grep -q 'standard output' err
+fi
+
+# A reader that leaves ends the game quietly. These drawings are more than a pipe can hold.
+yes look | head -n 20000 > in
+{ "$PROGRAM" --play both --width creek < in 2> err || echo $? > code; } | head -n 1 > out
+test "$(cat code)" = 141
+test ! -s err
