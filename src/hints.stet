@@ -82,6 +82,7 @@ fn best_for_crocodiles(game: Game, moves: [Move]) -> Move? {
 
   prove moves.has(:wait)
   if moves.first_where(move => not has_hope(game.after(move))) is some(fatal) {
+    // Neither kind of deer comes back from having no hope.
     proof no_win_without_hope(game.after(fatal), :careful)
     proof no_win_without_hope(game.after(fatal), :bold)
     return fatal

@@ -41,10 +41,8 @@ pub proof fn no_win_without_hope(game: Game, style: Style) {
     if is_legal(game, move) and deer_wins(game.after(move), style) { is_hopeful(game) }
   } by {
     if is_legal(game, move) and deer_wins(game.after(move), style) {
-      if move is :hop_ashore { prove survives(game.river, game.counted, game.counted) }
       if move is :order(_) { no_win_without_hope(game.after(move), style) }
       if move is :hop(crocodile) {
-        prove is_legal(game.after(move), :wait)
         later = game.after(move).after(:wait)
         no_win_without_hope(later, style)
         hops_make_no_hope(game, crocodile, later)
@@ -60,17 +58,12 @@ proof fn hops_make_no_hope(game: Game, hopped: Crocodile, later: Game) {
   claim if is_hopeful(later) { is_hopeful(game) }
   decreases game.orders
 
-  prove every route: Route {
-    if survives(later.river, later.counted, route) { survives(game.river, game.counted, route) }
-  }
-
   prove every move: Move {
     if move is :order(_) and is_legal(later, move) and is_hopeful(later.after(move)) {
       is_hopeful(game)
     }
   } by {
     if move is :order(_) and is_legal(later, move) {
-      prove is_legal(game, move)
       hops_make_no_hope(game.after(move), hopped, later.after(move))
     }
   }
