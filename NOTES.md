@@ -10,6 +10,11 @@ SPEC.md is a short brief, so these were decided here.
   routes back, so "where the last one was lost" is the latest move that took them from some to none.
 - **Does the game stop when no route is left?** No. It goes on until she can't move, so that the
   ending has something to reveal.
+- **Should the computer's deer ever save her order for later?** She doesn't: like a hint, she won't
+  hop where no route is left until she has lost. A deer who did could force a win on some of the
+  crocodiles' rivers, such as creek 3, so those numbers would have to give new rivers.
+- **Should the line for playing a river again keep `--computer gentle`?** It only gives the options
+  that choose the river, so a player who copies it meets the sly computer.
 
 ## Rules that must always hold
 1. No crocodile is counted twice.

@@ -67,9 +67,9 @@ least four complete routes. With a careful deer, its favored side can force a wi
 one order (or one patience) fewer. Each move is checked against the rules before it's made.
 
 ## What's only tested
-- That dealing finishes, with the right number of crocodiles. A flood can take a second or two.
+- That dealing finishes, with the right number of crocodiles. A flood can take a few seconds.
 - That the person's side is the favored one, and that a whole game of hints beats the computer.
 - Which move a hint or the computer picks, beyond what's proved above.
-- Which reason is given for a refused move.
+- Which reason is given for a refused move, and which way back the ending names.
 - The reading of commands and options, the exit codes, and all that's printed: the words, the
   drawings, the moves in the prompt, and the numbers in the status line, the routes and the ending.
