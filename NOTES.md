@@ -10,11 +10,6 @@ SPEC.md is a short brief, so these were decided here.
   routes back, so "where the last one was lost" is the latest move that took them from some to none.
 - **Does the game stop when no route is left?** No. It goes on until she can't move, so that the
   ending has something to reveal.
-- **Should the computer's deer ever save her order for later?** She doesn't: like a hint, she won't
-  hop where no route is left until she has lost. A deer who did could force a win on some of the
-  crocodiles' rivers, such as creek 3, so those numbers would have to give new rivers.
-- **Should the line for playing a river again keep `--computer gentle`?** It only gives the options
-  that choose the river, so a player who copies it meets the sly computer.
 
 ## Rules that must always hold
 1. No crocodile is counted twice.
@@ -26,6 +21,11 @@ SPEC.md is a short brief, so these were decided here.
 6. Nobody cheats: a move is allowed only as README.md says, and only in turn. Each shift costs
    patience and moves one crocodile by one space, once. Each order is used up, and puts one back at
    its place. A counted crocodile never moves, and no two share a spot.
+7. Starting the game with just the options on its last line gives the same river, the same side and
+   the same kind of opponent as the game that was just played. The computer's moves may differ.
+8. The computer's deer is careful. While a route survives or her orders can bring one back, she
+   never hops where no route is left, even if she could win by giving her order later.
+9. A number deals the same river in every version, for a given width and side.
 
 ## Other rules that a player would notice
 - A river is dealt so that the person's side can force a win, but couldn't with one order (or one
@@ -45,5 +45,8 @@ SPEC.md is a short brief, so these were decided here.
 - If the crocodiles have no shift to make, their turn passes without a word.
 - A refused or misunderstood line doesn't cost the turn. An empty line draws the river again.
 - `quit` or the end of input calls the game off with no winner, and still shows the ending.
+- However a game ends, its last line gives `--play`, `--width` and `--number`, in that order, typed
+  or not. It adds `--computer gentle` after a game against the gentle computer, and nothing after
+  one against the sly computer or between two people.
 - The exit code is 0 whoever wins, and 2 for a wrong option or input that can't be read. It's 101
   if output can't be written, and 141 if it goes to a pipe that has closed.
