@@ -28,6 +28,8 @@ her count. The ending shows how many complete routes survived each move, and whe
 | river (the default) | 9 | 3 | 1 |
 | flood | 12 | 4 | 2 |
 
+A game's last line gives the options for another go, with the same river, side and kind of opponent.
+
 ## Playing
 - **The deer** types `c` to hop onto crocodile C. She starts on the bottom row, and then hops to an
   uncounted back that touches hers, corners too. Before a hop, `order c` sends a crocodile that has
@@ -71,5 +73,6 @@ one order (or one patience) fewer. Each move is checked against the rules before
 - That the person's side is the favored one, and that a whole game of hints beats the computer.
 - Which move a hint or the computer picks, beyond what's proved above.
 - Which reason is given for a refused move, and which way back the ending names.
+- That the options on the last line give the same river, side and kind of opponent.
 - The reading of commands and options, the exit codes, and all that's printed: the words, the
   drawings, the moves in the prompt, and the numbers in the status line, the routes and the ending.

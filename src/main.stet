@@ -101,6 +101,13 @@ fn play(edit input: io.Reader, take start: Game, seats: Seats, temper: Temper) {
   Console.print("{story.verdict(history.now().winner())}\n\n{ending.look_back(history)}")
 }
 
+// The options that give the same river, side and opponent. A computer is sly without being told.
+fn options_to_repeat(seats: Seats, temper: Temper, width: Width, number: u32) -> Text {
+  options = "--play {seats.name} --width {width.name} --number {number}"
+  has_gentle_computer = seats.computer is not none and temper == :gentle
+  if has_gentle_computer { "{options} --computer gentle" } else { options }
+}
+
 fn run(options: Options) {
   var input = io.stdin()
   Console.print("{story.opening}\n\n{story.rules}\n")
@@ -111,9 +118,8 @@ fn run(options: Options) {
   Console.print("This is {options.width.name} {number}, with {game.routes().size} complete routes.")
   Console.print("With the right moves, the {seats.favorite.name} can win it.")
   play(edit input, game, seats, options.computer)
-  Console.print(
-    "\nFor the same river again: --play {seats.name} --width {options.width.name} --number {number}"
-  )
+  again = options_to_repeat(seats, options.computer, options.width, number)
+  Console.print("\nFor the same river again: {again}")
 }
 
 fn main() -> u8 {

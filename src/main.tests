@@ -13,6 +13,12 @@ fn transcript(arguments: Str, lines: Str) -> Text {
   result.stdout
 }
 
+// Returns the options that the last line gives for playing again.
+fn last_options(printed: Str) -> Str {
+  (_, some(rest)) = printed.cut_text("\n\nFor the same river again: ") else panic("no last line")
+  rest.strip_suffix("\n") else panic("the last line isn't finished")
+}
+
 fn with_machine(scene: fn()) { scenarios.run(main, autostart: false, scene) }
 
 test "two people play, and the deer gets across" with scenarios {
@@ -104,9 +110,75 @@ test "asks for a side until it gets one, and the computer takes the other" with 
 test "the options in the last line deal the same river" with scenarios {
   with_machine(() => {
     first = transcript("--play deer --width creek", "")
-    (_, some(options)) = first.cut_text("For the same river again: ") else panic("no last line")
-    expect transcript(options.trim(), "") == first
+    expect transcript(last_options(first), "") == first
   })
+}
+
+test "the last line keeps a gentle computer, however the options were given" with scenarios {
+  with_machine(() => {
+    expect last_options(
+      transcript("--play deer --width creek --number 1 --computer gentle", "quit,")
+    ) == "--play deer --width creek --number 1 --computer gentle"
+    expect last_options(
+      transcript("--computer gentle --number 4 --width creek --play crocodiles", "")
+    ) == "--play crocodiles --width creek --number 4 --computer gentle"
+    expect last_options(transcript("--computer gentle --number 7", "d,quit,"))
+      == "--play deer --width river --number 7 --computer gentle"
+  })
+}
+
+test "the last line doesn't name a sly computer, or any for two people" with scenarios {
+  with_machine(() => {
+    alone = "--play {each("deer", "crocodiles")} --width creek --number 1"
+    expect last_options(transcript("{alone} --computer sly", "quit,")) == alone
+
+    together = "--play both --width creek --number 178"
+    expect last_options(transcript("{together} --computer gentle", "a,d down,quit,")) == together
+    expect last_options(transcript("--width creek --number 178 --computer gentle", "b")) == together
+  })
+}
+
+test "the last line keeps a gentle computer whoever wins" with scenarios {
+  with_machine(() => {
+    (side, lines, verdict) = each(
+      ("deer", "a,b,c,d,e,f,g,bank", "THE DEER WINS"),
+      ("deer", "b,a,d,c,f,g,e", "THE CROCODILES WIN"),
+      ("crocodiles", "wait,wait,wait,wait,wait,wait", "THE DEER WINS"),
+      ("crocodiles", "g left,f down", "THE CROCODILES WIN"),
+    )
+    options = "--play {side} --width creek --number 1 --computer gentle"
+
+    // Its moves are random, but these lines get their verdict in at least half of the games.
+    for _ in 0..40 {
+      printed = transcript(options, lines)
+      expect last_options(printed) == options
+      if printed.contains(verdict) { return }
+    }
+
+    panic("no game had that verdict")
+  })
+}
+
+test "the last line keeps a gentle computer on a random river, for either side" with scenarios {
+  with_machine(() => {
+    side = each("deer", "crocodiles")
+    first = transcript("--width creek --computer gentle", side)
+    (_, some(rest)) = first.cut_text("This is creek ") else panic("no river was dealt")
+    (number, _) = rest.cut(',')
+    options = last_options(first)
+    expect options == "--play {side} --width creek --number {number} --computer gentle"
+
+    second = transcript(options, "")
+    expect second.contains("This is creek {number},") and last_options(second) == options
+  })
+}
+
+test "the options to repeat a game read back as its river, side and opponent" (number: u32) {
+  (seats, temper, width) = (each(Seats.all), each(Temper.all), each(Width.all))
+  line = options_to_repeat(seats, temper, width, number)
+  again = cli.parse<Options>("crocodiles", line.words().list())
+  expect again.play == seats and again.width == width and again.number == number
+  expect seats == :both or again.computer == temper
 }
 
 test "the person's side is the favorite, which for two people is the deer" with scenarios {

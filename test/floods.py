@@ -35,8 +35,8 @@ def read_river(printed):
     return deer, crocodiles, len(rows) - 1
 
 
-def play(side, number):
-    arguments = ["--play", side, "--width", "flood", "--number", str(number)]
+def play(side, number, opponent):
+    arguments = ["--play", side, "--width", "flood", "--number", str(number), *opponent]
     game = subprocess.Popen([os.environ["PROGRAM"], *arguments], text=True, bufsize=1,
                             stdin=subprocess.PIPE, stdout=subprocess.PIPE)
 
@@ -67,9 +67,11 @@ def play(side, number):
 
     assert f"THE {side.upper()} WIN" in printed, printed
     assert ("the last route was lost here" in printed) == (side == "crocodiles"), printed
+    assert printed.endswith(f"\nFor the same river again: {' '.join(arguments)}\n"), printed
     assert game.wait() == 0
 
 
 for number in [0, 1, 2, 3, 9999, 4294967295]:
-    play("deer", number)
-    play("crocodiles", number)
+    for opponent in [[], ["--computer", "gentle"]]:
+        play("deer", number, opponent)
+        play("crocodiles", number, opponent)
