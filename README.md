@@ -70,6 +70,7 @@ one order (or one patience) fewer. Each move is checked against the rules before
 
 ## What's only tested
 - That dealing finishes, with the right number of crocodiles. A flood can take a few seconds.
+- That a number deals the river that it did in earlier versions, on ten sample rivers.
 - That the person's side is the favored one, and that a whole game of hints beats the computer.
 - Which move a hint or the computer picks, beyond what's proved above.
 - Which reason is given for a refused move, and which way back the ending names.

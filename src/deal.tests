@@ -1,3 +1,5 @@
+import ./sketches { sketch }
+
 test "each width gives a river that its favorite can win" {
   width = each(Width.all)
   favorite = each(Player.all)
@@ -30,6 +32,20 @@ test "with one patience fewer, the crocodiles would lose theirs" {
 
 test "a number always gives the same river" (number: u32) {
   expect deal(:creek, number, :deer) == deal(:creek, number, :deer)
+}
+
+// Families may have written a number down, so no later version may deal these differently.
+test "numbers keep their rivers from one version to the next" {
+  expect deal(:creek, 0, :deer).river == sketch("EFG. .CD. AB..")
+  expect deal(:creek, 0, :crocodiles).river == sketch("EF.G BCD. .A..")
+  expect deal(:creek, 3, :deer).river == sketch(".EFG .C.D ..AB")
+  expect deal(:creek, 3, :crocodiles).river == sketch("F.G. .CDE .AB.")
+  expect deal(:river, 7, :deer).river == sketch("I... GH.. EF.. ABCD")
+  expect deal(:river, 7, :crocodiles).river == sketch("...I ..GH DEF. .ABC")
+  expect deal(:river, 4294967295, :deer).river == sketch("I... FGH. CDE. AB..")
+  expect deal(:river, 4294967295, :crocodiles).river == sketch(".I.. GH.. DE.F .ABC")
+  expect deal(:flood, 3, :deer).river == sketch("..KL. .HIJ. CDEFG ..AB.")
+  expect deal(:flood, 3, :crocodiles).river == sketch("KL... GHIJ. D.EF. AB..C")
 }
 
 test "different numbers give a variety of rivers" {
