@@ -10,8 +10,11 @@ SPEC.md is a short brief, so these were decided here.
   routes back, so "where the last one was lost" is the latest move that took them from some to none.
 - **Does the game stop when no route is left?** No. It goes on until she can't move, so that the
   ending has something to reveal.
+- **For `retry`, are an order and the hop after it one turn or two?** Two, as they're two moves for
+  `undo`. If her order kept a sure win and her hop lost it, she goes back to before the hop.
 
 ## Rules that must always hold
+These are about the moves that stand, and not those that `undo` or `retry` has taken back.
 1. No crocodile is counted twice.
 2. The deer wins only by reaching the far bank with all of them counted.
 3. Every starting river has a complete route.
@@ -26,6 +29,11 @@ SPEC.md is a short brief, so these were decided here.
 8. The computer's deer is careful. While a route survives or her orders can bring one back, she
    never hops where no route is left, even if she could win by giving her order later.
 9. A number deals the same river in every version, for a given width and side.
+10. After going back, the game is exactly as it was on that turn: the river, the count, her orders,
+    their patience and who may still shift.
+11. After `retry` goes back, that side wins by following its hints, whatever its opponent plays.
+12. A game's ending is the same as if only its standing moves had been played, apart from the line
+    of second chances.
 
 ## Other rules that a player would notice
 - A river is dealt so that the person's side can force a win, but couldn't with one order (or one
@@ -44,7 +52,14 @@ SPEC.md is a short brief, so these were decided here.
   the first that she could have given.
 - If the crocodiles have no shift to make, their turn passes without a word.
 - A refused or misunderstood line doesn't cost the turn. An empty line draws the river again.
-- `quit` or the end of input calls the game off with no winner, and still shows the ending.
+- During a game, `quit` or the end of input calls it off with no winner, and still shows the ending.
+  At the "Game over" prompt, they only print the last line, and no second ending.
+- At that prompt, `look`, an empty line and `help` work as usual. Any other line that it doesn't
+  offer, even `hint` or `routes`, gets "The game is over."
+- After going back, the river is drawn and the move is asked for. The computer needn't answer as it
+  did before. If `undo` or `retry` takes nothing back, it says why, and the same prompt follows.
+- "Second chances" comes directly under the verdict, and is left out if there were none. It counts
+  each command that took something back, however far it went, and goes on from ending to ending.
 - However a game ends, its last line gives `--play`, `--width` and `--number`, in that order, typed
   or not. It adds `--computer gentle` after a game against the gentle computer, and nothing after
   one against the sly computer or between two people.
