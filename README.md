@@ -40,6 +40,11 @@ A game's last line gives the options for another go, with the same river, side a
   shift once.
 - **Anyone** can type `hint`, `routes`, `look`, `help` or `quit`.
 
+## Second chances
+Take as many as you like. The ending counts them, and otherwise only tells of the moves that stand.
+- **`undo`** takes back the latest move that was typed, whoever typed it, and all that the computer
+  has done since. An order and the hop after it are two moves, and a typed `wait` is one too.
+
 ## What's proved
 src/rules.stet and the end of src/river.stet state the rules for the proofs, apart from the game's
 code. The proofs are about moves and answers. They stop before typing is read or words are printed.

@@ -1,4 +1,4 @@
-// Keeps every position of a game, so that the ending can look back.
+// Keeps every position of a game, so that the ending can look back, and a player can go back.
 import ./game { Game, Move }
 import ./rules { is_legal }
 
@@ -14,6 +14,9 @@ pub fn History.new(take start: Game) -> History { History { positions: [start], 
 
 pub fn History.now(self) -> read Game { @positions[@moves.size] }
 
+// The positions in which a move was made.
+pub fn History.past(self) -> [Game] { @positions[..@moves.size] }
+
 pub fn History.play(edit self, move: Move) {
   claim @moves == old @moves + [move]
   claim @positions == old @positions + [(old self).now().after(move)]
@@ -21,6 +24,16 @@ pub fn History.play(edit self, move: Move) {
   next = @now().after(move)  // allow(slow-guard): it's checked once a turn.
   @positions.push(next)
   @moves.push(move)
+}
+
+// Forgets this move and all that followed it.
+pub fn History.go_back(edit self, index: Size) {
+  proved require index < @moves.size
+  claim @moves == (old @moves)[..index]
+  claim @positions == (old @positions)[..index + 1]
+
+  @positions.truncate(index + 1)
+  @moves.truncate(index)
 }
 
 // Returns the index of the move that lost the last route, or none if a route still survives.

@@ -4,10 +4,10 @@ import io
 import random
 import ./computer { Temper, choose_move }
 import ./deal { Width, deal }
+import ./duel { Duel, is_silent_turn }
 import ./ending
 import ./game { Game, Move, Player }
 import ./hints { hint }
-import ./history { History }
 import ./notation { parse_command }
 import ./picture
 import ./story
@@ -57,10 +57,19 @@ fn show(game: Game) {
   Console.print("\n{picture.draw(game)}\n{story.status(game)}\n")
 }
 
-// Asks until the player makes an allowed move. Returns none if they leave.
-fn ask_for_move(edit input: io.Reader, game: Game) -> Move? {
-  show(game)
+// Says whether anything was taken back.
+fn undo(edit duel: Duel) -> Bool {
+  taken_back = duel.undo()
+  Console.print(story.tell_undo(taken_back))
+  taken_back is not none
+}
+
+// Asks until a player makes an allowed move, which may be on an earlier turn that they've gone back
+// to. Returns none if they leave.
+fn ask_for_move(edit input: io.Reader, edit duel: Duel) -> Move? {
+  show(duel.now())
   loop {
+    game = duel.now()
     match parse_command(try ask(edit input, story.prompt(game))) {
       some(:play(move)) => {
         refusal = game.refusal(move) else return move
@@ -70,6 +79,7 @@ fn ask_for_move(edit input: io.Reader, game: Game) -> Move? {
       some(:routes) => Console.print(story.list_routes(game))
       some(:look) => show(game)
       some(:help) => Console.print("\n{story.rules}\n")
+      some(:undo) => if undo(edit duel) { show(duel.now()) }
       some(:quit) => return none
       none => Console.print("I didn't understand that. Type help to see the rules.")
     }
@@ -77,28 +87,27 @@ fn ask_for_move(edit input: io.Reader, game: Game) -> Move? {
 }
 
 fn play(edit input: io.Reader, take start: Game, seats: Seats, temper: Temper) {
-  var history = History.new(start), rng = random.new(Random.bytes(8).load_le64(0))
-  while history.now().winner() is none {
-    game = history.now()
-
-    // Nobody is asked, or told, when all that the crocodiles can do is wait.
-    if game.moves() == [:wait] {
-      history.play(:wait)
+  var duel = Duel.new(start, seats.computer), rng = random.new(Random.bytes(8).load_le64(0))
+  while duel.now().winner() is none {
+    if is_silent_turn(duel.now()) {
+      duel.play(:wait)
       continue
     }
 
-    move = if game.turn == seats.computer {
-      choose_move(game, temper, edit rng)
+    move = if duel.now().turn == duel.computer {
+      choose_move(duel.now(), temper, edit rng)
     } else {
-      ask_for_move(edit input, game) else break
+      ask_for_move(edit input, edit duel) else break
     }
 
-    Console.print(story.narrate(game, move))
-    history.play(move)
+    Console.print(story.narrate(duel.now(), move))
+    duel.play(move)
   }
 
-  show(history.now())
-  Console.print("{story.verdict(history.now().winner())}\n\n{ending.look_back(history)}")
+  show(duel.now())
+  Console.print(story.verdict(duel.now().winner()))
+  if duel.second_chances > 0 { Console.print("Second chances: {duel.second_chances}") }
+  Console.print("\n{ending.look_back(duel.history)}")
 }
 
 // The options that give the same river, side and opponent. A computer is sly without being told.

@@ -19,6 +19,22 @@ fn last_options(printed: Str) -> Str {
   rest.strip_suffix("\n") else panic("the last line isn't finished")
 }
 
+// Returns what's printed after the opening, without the drawings and the empty lines.
+fn outline(arguments: Str, lines: Str) -> Text {
+  printed = transcript(arguments, lines)
+  (_, some(game)) = printed.cut_text("can win it.\n") else panic("no start")
+  var kept = "", is_drawing = false
+  for line in game.lines() {
+    if line.starts_with("####") {
+      is_drawing = not is_drawing
+    } else if not is_drawing and not line.is_empty() {
+      kept.add("{line}\n")
+    }
+  }
+
+  kept
+}
+
 fn with_machine(scene: fn()) { scenarios.run(main, autostart: false, scene) }
 
 test "two people play, and the deer gets across" with scenarios {
@@ -289,5 +305,54 @@ test "a wrong option is refused" with scenarios {
     expect run_command(
       each("--width ocean", "--number -1", "--number 4294967296", "extra")
     ).exit_code == 2
+  })
+}
+
+test "undo goes back a typed move at a time, and the ending only has what stands" with scenarios {
+  with_machine(() => {
+    lines =
+      "undo,hop A,shift G left,order G,hop B,undo,undo, UNDO ,shift G left,hop B,wait,undo,quit"
+    printed = outline(creek, lines)
+    expect printed.contains("""
+      Deer's move: hop A, hop B, hop C
+      There's no move to take back.
+      Deer's move: hop A, hop B, hop C
+      """)
+    expect printed.contains("""
+      Crocodiles' move: wait, F down
+      Back to before "hop B".
+      Counted: 1 of 7   Her orders: 0   Their patience: 1
+      Deer's move: hop B, hop D
+      Back to before "order G".
+      Counted: 1 of 7   Her orders: 1   Their patience: 1
+      Deer's move: hop B, hop D, order G
+      Back to before "shift G left".
+      Counted: 1 of 7   Her orders: 1   Their patience: 2
+      Crocodiles' move: wait, C right, E up, F down, G left
+      Splash! Crocodile G shifts left.
+      """)
+    expect printed.contains("""
+      Back to before "wait".
+      Counted: 2 of 7   Her orders: 1   Their patience: 1
+      Crocodiles' move: wait, F up/down
+      Counted: 2 of 7   Her orders: 1   Their patience: 1
+      The count is called off.
+      Second chances: 4
+      Complete routes after each move:
+        start           15 ===============
+        hop A           10 ==========
+        shift G left    12 ============
+        hop B            7 =======
+      7 complete routes survive:
+      """)
+  })
+}
+
+test "a move after undo is told as it is on the turn that was gone back to" with scenarios {
+  with_machine(() => {
+    printed = transcript("--play deer --width creek --number 1", "b,undo,a")
+    expect printed.contains("Back to before \"hop B\".\n\n#### far bank")
+    expect printed.contains("Kancil hops onto A. \"Satu! That's 1.\"")
+    expect printed.contains("called off.\nSecond chances: 1\n\nComplete routes")
   })
 }

@@ -2,7 +2,7 @@
 import ./game { Move }
 import ./river { Crocodile, Direction }
 
-pub type Command = play(Move) | hint | routes | look | help | quit
+pub type Command = play(Move) | hint | routes | look | help | quit | undo
 
 pub fn letter(crocodile: Crocodile) -> Text { "{Char('A' + u8(crocodile))}" }
 
@@ -30,6 +30,7 @@ pub fn parse_command(line: Str) -> Command? {
     ["routes"] => :routes
     ["help" | "?"] => :help
     ["quit"] => :quit
+    ["undo"] => :undo
     ["wait"] => :play(:wait)
     ["bank"] | ["hop", "bank"] => :play(:hop_ashore)
     ["hop", name] | [name] => :play(:hop(try parse_crocodile(name)))

@@ -24,6 +24,7 @@ pub const rules = """
     wait       save your patience
 
   Anyone can type: hint, routes, look, help, quit
+    undo       take back the last move that was typed
   """
 
 const malay_numbers: List<Text> = [
@@ -90,6 +91,11 @@ pub table explain(refusal: Refusal) -> Str {
 pub fn advise(hint: Move?) -> Text {
   move = hint else return "No complete route is left, and no order can bring one back."
   "Hint: {spell(move)}"
+}
+
+pub fn tell_undo(taken_back: Move?) -> Text {
+  move = taken_back else return "There's no move to take back."
+  "Back to before \"{spell(move)}\"."
 }
 
 // Lists the first few routes, without the hops that she has already made.
