@@ -44,6 +44,11 @@ A game's last line gives the options for another go, with the same river, side a
 Take as many as you like. The ending counts them, and otherwise only tells of the moves that stand.
 - **`undo`** takes back the latest move that was typed, whoever typed it, and all that the computer
   has done since. An order and the hop after it are two moves, and a typed `wait` is one too.
+- **`retry`** is for the side that's being asked to move. It goes back to that side's latest typed
+  move that was made with a *sure win* in hand, and from there its hints win whatever the other side
+  plays. The deer's sure win has to be a careful one (see below). The crocodiles' has to beat a
+  careful deer if she's the computer, and any deer if she's a person. If the side has a sure win
+  now, or had none on any such turn, `retry` only says so.
 
 ## What's proved
 src/rules.stet and the end of src/river.stet state the rules for the proofs, apart from the game's

@@ -1,6 +1,7 @@
 // A game as it's played at the terminal, where a person can take moves back.
 import ./game { Game, Move, Player }
 import ./history { History }
+import ./lookahead { deer_can_force_win }
 
 pub type Duel {
   pub readonly history: History,   // It only has the moves that stand.
@@ -26,6 +27,25 @@ fn Duel.is_typed_turn(self, game: Game) -> Bool {
 // Takes back the latest typed move and everything since, and returns that move.
 pub fn Duel.undo(edit self) -> Move? {
   @go_back(try @history.past().find_last_where(game => @is_typed_turn(game)))
+}
+
+pub type Retry = back_before(Move) | no_need | no_sure_win
+
+// Goes back to this side's latest typed turn with a sure win, unless it has one now.
+pub fn Duel.retry(edit self, side: Player) -> Retry {
+  if @has_sure_win(@now(), side) { return :no_need }
+  found = @history.past().find_last_where(game => {
+    game.turn == side and @is_typed_turn(game) and @has_sure_win(game, side)
+  })
+
+  :back_before(@go_back(found else return :no_sure_win))
+}
+
+// The deer's hints and the computer's deer are careful, but a person who plays her may be bold.
+fn Duel.has_sure_win(self, game: Game, side: Player) -> Bool {
+  // What can't stop a careful deer can't stop a bold one, which saves the slower search.
+  if deer_can_force_win(game, :careful) { return side == :deer }
+  side == :crocodiles and (@computer == :deer or not deer_can_force_win(game, :bold))
 }
 
 // Returns the move that had been made on that turn.

@@ -33,3 +33,31 @@ test "a silent turn isn't a move to take back" {
   var duel = played(game_on(bend, patience: 0), none, [hop("A"), :wait])
   expect duel.undo() == hop("A") and duel.second_chances == 1
 }
+
+test "retry goes back past every turn without a sure win, and counts once" {
+  moves = [hop("A"), :wait, hop("C"), :wait, hop("D")]
+  var duel = played(game_on(bend, orders: 2), :crocodiles, moves + [:wait])
+  expect duel.retry(:deer) == :back_before(hop("C")) and duel.history.moves == moves[..2]
+  expect duel.retry(:deer) == :no_need and duel.history.moves == moves[..2]
+  expect duel.second_chances == 1
+}
+
+test "an order that kept the sure win stands, if the hop after it lost it" {
+  moves = [hop("A"), shift("D", :left), order("D"), hop("C"), :wait]
+  var duel = played(game_on(bend, patience: 1), none, moves)
+  expect duel.retry(:deer) == :back_before(hop("C")) and duel.history.moves == moves[..3]
+}
+
+// After "G down", she can only win by hopping where no route is left, and giving her order later.
+test "a win that needs a bold deer isn't sure for her, and only a person could take it" {
+  computer = each(none, some(Player.deer))
+  duel = played(game_on("...G .EF. ABCD"), computer, [hop("D"), shift("G", :down)])
+  expect not duel.has_sure_win(duel.now(), :deer)
+  expect duel.has_sure_win(duel.now(), :crocodiles) == (computer == :deer)
+}
+
+test "a side that never had a sure win stays where it is" {
+  var duel = played(game_on(bend, patience: 1, orders: 0), none, [hop("A"), :wait, hop("C"), :wait])
+  expect duel.retry(:deer) == :no_sure_win
+  expect duel.history.moves.size == 4 and duel.second_chances == 0
+}

@@ -64,6 +64,13 @@ fn undo(edit duel: Duel) -> Bool {
   taken_back is not none
 }
 
+// Says whether anything was taken back.
+fn retry(edit duel: Duel, side: Player) -> Bool {
+  outcome = duel.retry(side)
+  Console.print(story.tell_retry(outcome, side))
+  outcome is :back_before(_)
+}
+
 // Asks until a player makes an allowed move, which may be on an earlier turn that they've gone back
 // to. Returns none if they leave.
 fn ask_for_move(edit input: io.Reader, edit duel: Duel) -> Move? {
@@ -80,6 +87,7 @@ fn ask_for_move(edit input: io.Reader, edit duel: Duel) -> Move? {
       some(:look) => show(game)
       some(:help) => Console.print("\n{story.rules}\n")
       some(:undo) => if undo(edit duel) { show(duel.now()) }
+      some(:retry) => if retry(edit duel, game.turn) { show(duel.now()) }
       some(:quit) => return none
       none => Console.print("I didn't understand that. Type help to see the rules.")
     }

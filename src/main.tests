@@ -356,3 +356,67 @@ test "a move after undo is told as it is on the turn that was gone back to" with
     expect printed.contains("called off.\nSecond chances: 1\n\nComplete routes")
   })
 }
+
+test "the rules offer undo and retry, at the start and in help" with scenarios {
+  with_machine(() => {
+    expect transcript(creek, "help").count("""
+      Anyone can type: hint, routes, look, help, quit
+        undo       take back the last move that was typed
+        retry      go back to your last turn with a sure win
+
+      """)
+      == 2
+  })
+}
+
+test "retry finds the turn where she went wrong, before the last route was lost" with scenarios {
+  with_machine(() => {
+    lines = "hop C,hop D,order E,hop G,undo,hop G,hop F,retry,retry,hint,quit"
+    expect outline("--play deer --width river --number 13", lines).ends_with("""
+      Deer's move: hop A, hop B, hop E, hop H, hop I
+      Back to before "order E". The deer can win from here.
+      Counted: 2 of 9   Her orders: 1   Their patience: 1
+      Deer's move: hop G, order E, order H
+      No need: the deer can still win from here.
+      Deer's move: hop G, order E, order H
+      Hint: order H
+      Deer's move: hop G, order E, order H
+      Counted: 2 of 9   Her orders: 1   Their patience: 1
+      The count is called off.
+      Second chances: 2
+      Complete routes after each move:
+        start           40 ==============================
+        hop C            6 =====
+        shift E up       2 ==
+        hop D            2 ==
+        shift H right    0  <-- the last route was lost here
+      The last route was lost here, when the crocodiles chose "shift H right":
+      Until then, she could have gone: G B A F E H I bank
+      Even after that, there was a way back, beginning with "order H".
+      For the same river again: --play deer --width river --number 13
+
+      """)
+  })
+}
+
+test "retry is for the side being asked, and is no second chance if it stays" with scenarios {
+  with_machine(() => {
+    expect outline(
+      "--play both --width creek --number 20",
+      "hop A,wait,hop D,hop F,retry,wait,retry,",
+    )
+      .contains("""
+        Crocodiles' move: wait, B right, E down, G left
+        The crocodiles had no sure win to go back to.
+        Crocodiles' move: wait, B right, E down, G left
+        The crocodiles lie still.
+        Counted: 3 of 7   Her orders: 1   Their patience: 2
+        Deer's move: hop C
+        No need: the deer can still win from here.
+        Deer's move: hop C
+        Counted: 3 of 7   Her orders: 1   Their patience: 2
+        The count is called off.
+        Complete routes after each move:
+        """)
+  })
+}

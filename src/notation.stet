@@ -2,7 +2,7 @@
 import ./game { Move }
 import ./river { Crocodile, Direction }
 
-pub type Command = play(Move) | hint | routes | look | help | quit | undo
+pub type Command = play(Move) | hint | routes | look | help | quit | undo | retry
 
 pub fn letter(crocodile: Crocodile) -> Text { "{Char('A' + u8(crocodile))}" }
 
@@ -31,6 +31,7 @@ pub fn parse_command(line: Str) -> Command? {
     ["help" | "?"] => :help
     ["quit"] => :quit
     ["undo"] => :undo
+    ["retry"] => :retry
     ["wait"] => :play(:wait)
     ["bank"] | ["hop", "bank"] => :play(:hop_ashore)
     ["hop", name] | [name] => :play(:hop(try parse_crocodile(name)))

@@ -11,6 +11,7 @@ test "short forms, capitals and extra spaces are understood" {
   expect parse_command(each("bank", "hop bank")) == :play(:hop_ashore)
   expect parse_command(each("", "  ", "look")) == :look
   expect parse_command(each("undo", " UNDO ")) == :undo
+  expect parse_command(each("retry", "Retry ")) == :retry
 }
 
 test "anything else isn't a command" {
@@ -19,7 +20,7 @@ test "anything else isn't a command" {
 }
 
 test "a second chance is asked for by its whole word, and nothing more" {
-  expect parse_command(each("u", "undo 2", "undo a")) is none
+  expect parse_command(each("u", "undo 2", "undo a", "r", "retry deer")) is none
 }
 
 test "no line makes the parser panic" (line: Text) { _ = parse_command(line) }

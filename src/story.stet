@@ -1,4 +1,5 @@
 // The words of the game: its rules, what each move looks like, and why one is refused.
+import ./duel { Retry }
 import ./game { Game, Move, Player, Refusal }
 import ./notation { letter, letters, spell }
 import ./routes { Route }
@@ -25,6 +26,7 @@ pub const rules = """
 
   Anyone can type: hint, routes, look, help, quit
     undo       take back the last move that was typed
+    retry      go back to your last turn with a sure win
   """
 
 const malay_numbers: List<Text> = [
@@ -96,6 +98,14 @@ pub fn advise(hint: Move?) -> Text {
 pub fn tell_undo(taken_back: Move?) -> Text {
   move = taken_back else return "There's no move to take back."
   "Back to before \"{spell(move)}\"."
+}
+
+pub fn tell_retry(retry: Retry, side: Player) -> Text {
+  match retry {
+    :back_before(move) => "{tell_undo(move)} The {side.name} can win from here."
+    :no_need => "No need: the {side.name} can still win from here."
+    :no_sure_win => "The {side.name} had no sure win to go back to."
+  }
 }
 
 // Lists the first few routes, without the hops that she has already made.
