@@ -49,6 +49,9 @@ Take as many as you like. The ending counts them, and otherwise only tells of th
   plays. The deer's sure win has to be a careful one (see below). The crocodiles' has to beat a
   careful deer if she's the computer, and any deer if she's a person. If the side has a sure win
   now, or had none on any such turn, `retry` only says so.
+- **After a loss,** the ending is followed by `Game over: undo, retry, quit`. There `retry` is for
+  the side that lost. Going back resumes the game, which gets a new ending. A game that's won
+  against the computer, or called off, just ends.
 
 ## What's proved
 src/rules.stet and the end of src/river.stet state the rules for the proofs, apart from the game's

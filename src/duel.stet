@@ -17,6 +17,13 @@ pub fn Duel.now(self) -> read Game { @history.now() }
 
 pub fn Duel.play(edit self, move: Move) { @history.play(move) }
 
+// Returns the side that has lost, if a person played it.
+pub fn Duel.beaten_person(self) -> Player? {
+  winner = try @now().winner()
+  loser: Player = if winner == :deer { :crocodiles } else { :deer }
+  if loser == @computer { none } else { loser }
+}
+
 // Nobody is asked, or told, when all that the crocodiles can do is wait.
 pub fn is_silent_turn(game: Game) -> Bool { game.moves() == [:wait] }
 

@@ -57,6 +57,8 @@ fn show(game: Game) {
   Console.print("\n{picture.draw(game)}\n{story.status(game)}\n")
 }
 
+fn show_rules() { Console.print("\n{story.rules}\n") }
+
 // Says whether anything was taken back.
 fn undo(edit duel: Duel) -> Bool {
   taken_back = duel.undo()
@@ -85,7 +87,7 @@ fn ask_for_move(edit input: io.Reader, edit duel: Duel) -> Move? {
       some(:hint) => Console.print(story.advise(hint(game)))
       some(:routes) => Console.print(story.list_routes(game))
       some(:look) => show(game)
-      some(:help) => Console.print("\n{story.rules}\n")
+      some(:help) => show_rules()
       some(:undo) => if undo(edit duel) { show(duel.now()) }
       some(:retry) => if retry(edit duel, game.turn) { show(duel.now()) }
       some(:quit) => return none
@@ -94,8 +96,22 @@ fn ask_for_move(edit input: io.Reader, edit duel: Duel) -> Move? {
   }
 }
 
-fn play(edit input: io.Reader, take start: Game, seats: Seats, temper: Temper) {
-  var duel = Duel.new(start, seats.computer), rng = random.new(Random.bytes(8).load_le64(0))
+// Asks the loser until they go back, which returns true, or leave.
+fn offer_second_chance(edit input: io.Reader, edit duel: Duel, loser: Player) -> Bool {
+  Console.print("")
+  loop {
+    match parse_command(ask(edit input, "Game over: undo, retry, quit") else return false) {
+      some(:undo) => if undo(edit duel) { return true }
+      some(:retry) => if retry(edit duel, loser) { return true }
+      some(:look) => show(duel.now())
+      some(:help) => show_rules()
+      some(:quit) => return false
+      some(:play(_) | :hint | :routes) | none => Console.print(story.explain(:game_over))
+    }
+  }
+}
+
+fn play_to_ending(edit input: io.Reader, edit duel: Duel, temper: Temper, edit rng: random.Rng) {
   while duel.now().winner() is none {
     if is_silent_turn(duel.now()) {
       duel.play(:wait)
@@ -116,6 +132,15 @@ fn play(edit input: io.Reader, take start: Game, seats: Seats, temper: Temper) {
   Console.print(story.verdict(duel.now().winner()))
   if duel.second_chances > 0 { Console.print("Second chances: {duel.second_chances}") }
   Console.print("\n{ending.look_back(duel.history)}")
+}
+
+fn play(edit input: io.Reader, take start: Game, seats: Seats, temper: Temper) {
+  var duel = Duel.new(start, seats.computer), rng = random.new(Random.bytes(8).load_le64(0))
+  loop {
+    play_to_ending(edit input, edit duel, temper, edit rng)
+    loser = duel.beaten_person() else return
+    if not offer_second_chance(edit input, edit duel, loser) { return }
+  }
 }
 
 // The options that give the same river, side and opponent. A computer is sly without being told.

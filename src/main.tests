@@ -420,3 +420,134 @@ test "retry is for the side being asked, and is no second chance if it stays" wi
         """)
   })
 }
+
+// The sly crocodiles beat these moves.
+const lost_creek = "--play deer --width creek --number 10"
+const losing_moves = "hop A,order G,hop B,hop D,hop C"
+
+test "leaving after a loss prints the last line, and no second ending" with scenarios {
+  with_machine(() => {
+    printed = transcript(lost_creek, "{losing_moves},{each("", "quit,undo")}")
+    expect printed.count("THE CROCODILES WIN") == 1 and printed.ends_with("""
+      Until then, she could have gone: D C E F G bank
+
+      Game over: undo, retry, quit
+
+      For the same river again: --play deer --width creek --number 10
+
+      """)
+  })
+}
+
+test "after a loss she can look or ask for help, and is told that the game is over" with scenarios {
+  with_machine(() => {
+    prompt = "Game over: undo, retry, quit\n"
+    printed = transcript(lost_creek, "{losing_moves},look,,help,?,hint,routes,f,wait,nonsense")
+    expect printed.count(prompt) == 10
+    expect printed.count("Counted: 4 of 7   Her orders: 0   Their patience: 0\n\n{prompt}") == 2
+    expect printed.count("{prompt}\n{story.rules}\n\n") == 2
+    expect printed.contains("{"{prompt}The game is over.\n".repeat(5)}{prompt}\nFor the same")
+  })
+}
+
+test "a deer who has lost retries and wins, and then isn't asked again" with scenarios {
+  with_machine(() => {
+    lost = "hop A,order C,hop B,hop D,hop E,hop F"
+    won = "hop C,order G,hop B,hop A,hop D,hop E,hop F,hop G,bank"
+    printed = outline("--play deer --width creek --number 4", "{lost},hint,look,retry,{won}")
+    expect printed.contains("""
+      Until then, she could have gone: C D E F G bank
+      Game over: undo, retry, quit
+      The game is over.
+      Game over: undo, retry, quit
+      Counted: 5 of 7   Her orders: 0   Their patience: 0
+      Game over: undo, retry, quit
+      Back to before "hop A". The deer can win from here.
+      Counted: 0 of 7   Her orders: 1   Their patience: 2
+      Deer's move: hop A, hop B, hop C
+      """)
+    expect printed.ends_with("""
+      THE DEER WINS. Every crocodile was counted, and there never was a feast.
+      Second chances: 1
+      Complete routes after each move:
+        start            4 ====
+        hop C            2 ==
+        shift G right    0
+        order G          2 ==
+        hop B            2 ==
+        hop A            2 ==
+        hop D            2 ==
+        hop E            1 =
+        hop F            1 =
+        hop G            1 =
+        bank             1 =
+      For the same river again: --play deer --width creek --number 4
+
+      """)
+  })
+}
+
+test "crocodiles who lost to the computer go back and beat it" with scenarios {
+  with_machine(() => {
+    lines = "undo,retry,wait,wait,wait,undo,retry,shift C down,shift B down"
+    printed = outline("--play crocodiles --width creek --number 4", lines)
+    expect printed.contains("""
+      There's no move to take back.
+      Crocodiles' move: wait, B down, G down/right
+      No need: the crocodiles can still win from here.
+      Crocodiles' move: wait, B down, G down/right
+      """)
+    expect printed.contains("""
+      Game over: undo, retry, quit
+      Back to before "wait".
+      Counted: 3 of 7   Her orders: 1   Their patience: 2
+      Crocodiles' move: wait, B down
+      Back to before "wait". The crocodiles can win from here.
+      Counted: 2 of 7   Her orders: 1   Their patience: 2
+      Crocodiles' move: wait, B down, C down/right
+      """)
+    expect printed.contains("must swim for it.\nSecond chances: 2\n")
+    expect printed.count("Game over") == 1
+  })
+}
+
+test "one of two people always loses, and can undo even the winning move" with scenarios {
+  with_machine(() => {
+    printed = outline(creek, "a,wait,b,wait,c,wait,d,wait,e,f,g,bank,retry,undo,bank,quit")
+    expect printed.contains("""
+      Game over: undo, retry, quit
+      The crocodiles had no sure win to go back to.
+      Game over: undo, retry, quit
+      Back to before "bank".
+      Counted: 7 of 7   Her orders: 1   Their patience: 2
+      Deer's move: bank
+      """)
+    expect printed.count("THE DEER WINS") == 2 and printed.count("Second chances") == 1
+    expect printed.contains("feast.\nSecond chances: 1\n")
+    expect printed.ends_with("Game over: undo, retry, quit\nFor the same river again: {creek}\n")
+  })
+}
+
+test "once the game is over, retry is for the side that lost" with scenarios {
+  with_machine(() => {
+    lines = "a,wait,b,wait,c,wait,d,e,wait,f,g,bank,retry,hint,quit"
+    printed = outline("--play both --width creek --number 4", lines)
+    expect printed.count("Game over") == 1 and printed.contains("""
+      Game over: undo, retry, quit
+      Back to before "wait". The crocodiles can win from here.
+      Counted: 1 of 7   Her orders: 1   Their patience: 2
+      Crocodiles' move: wait, C up/right, E down, G down/right
+      Hint: shift C right
+      Crocodiles' move: wait, C up/right, E down, G down/right
+      Counted: 1 of 7   Her orders: 1   Their patience: 2
+      The count is called off.
+      Second chances: 1
+      Complete routes after each move:
+        start            4 ====
+        hop A            2 ==
+      2 complete routes survive:
+      """)
+    expect outline(creek, "b,wait,a,wait,d,wait,c,wait,f,g,e,retry")
+      .contains(" The deer can win from here.\n")
+  })
+}
