@@ -1,3 +1,7 @@
+import random
+import ./computer { Temper, choose_move }
+import ./deal { deal }
+import ./hints { hint }
 import ./sketches { game_on, hop, order, shift }
 
 const bend = ".DE .C. AB."
@@ -60,4 +64,37 @@ test "a side that never had a sure win stays where it is" {
   var duel = played(game_on(bend, patience: 1, orders: 0), none, [hop("A"), :wait, hop("C"), :wait])
   expect duel.retry(:deer) == :no_sure_win
   expect duel.history.moves.size == 4 and duel.second_chances == 0
+}
+
+// People play at random, unless theirs is the side that follows its hints.
+fn play_out(edit duel: Duel, hinted: Player?, temper: Temper, edit rng: random.Rng) {
+  while duel.now().winner() is none {
+    game = duel.now()
+    move = if game.turn == hinted {
+      hint(game) else panic("a side with a sure win has a hint")
+    } else if game.turn == duel.computer {
+      choose_move(game, temper, edit rng)
+    } else {
+      rng.choice(game.moves()) else panic("the game isn't over")
+    }
+
+    duel.play(move)
+  }
+}
+
+test "a loser who retries wins by hints, and only has no turn to go back to if not favored" (
+  number: u16,
+  computer: Player?,
+  temper: Temper,
+) {
+  favorite: Player = if computer == :deer { :crocodiles } else { :deer }
+  var duel = Duel.new(deal(:creek, number, favorite), computer), rng = random.new(number)
+  play_out(edit duel, none, temper, edit rng)
+  loser = duel.beaten_person() else return
+  outcome = duel.retry(loser)
+  if loser != favorite and outcome == :no_sure_win { return }
+
+  expect outcome is :back_before(_)
+  play_out(edit duel, loser, temper, edit rng)
+  expect duel.now().winner() == loser
 }

@@ -3,6 +3,8 @@
 //   . D E F
 //   A B C .
 import server/scenarios { run_command }
+import ./lookahead { deer_can_force_win }
+import ./notation { spell }
 
 const creek = "--play both --width creek --number 1"
 
@@ -549,5 +551,71 @@ test "once the game is over, retry is for the side that lost" with scenarios {
       """)
     expect outline(creek, "b,wait,a,wait,d,wait,c,wait,f,g,e,retry")
       .contains(" The deer can win from here.\n")
+  })
+}
+
+// The model of a game between two people only remembers the typed moves that stand.
+fn replay(start: Game, typed: [Move]) -> Game {
+  var game = copy start
+  for move in typed {
+    game.play(move)
+    if game.moves() == [:wait] { game.play(:wait) }
+  }
+
+  game
+}
+
+fn is_sure(game: Game, side: Player) -> Bool {
+  if side == :deer {
+    deer_can_force_win(game, :careful)
+  } else {
+    not deer_can_force_win(game, :bold)
+  }
+}
+
+// Returns how many typed moves stand after a retry.
+fn standing_after_retry(start: Game, typed: [Move]) -> Size {
+  now = replay(start, typed)
+  side: Player = if now.has_crossed { :crocodiles } else { now.turn }
+  if is_sure(now, side) { return typed.size }
+  for at, move in reverse typed {
+    if move.player() == side and is_sure(replay(start, typed[..at]), side) { return at }
+  }
+
+  typed.size
+}
+
+// Returns all that's printed from the last status line on.
+fn last_ending(printed: Str) -> Text {
+  printed.split_text("Counted: ").last() else panic("no status line")
+}
+
+test "a game ends as if only its standing moves had been played" (number: u8, seed: u16)
+    with scenarios {
+  start = deal(:creek, number, :deer)
+  var rng = random.new(seed), lines = List<Text>(), typed = List<Move>(), chances = 0
+  for _ in 0..rng.below(40) {
+    if rng.chance(0.8) and rng.choice(replay(start, typed).moves()) is some(move) {
+      lines.push(spell(move))
+      typed.push(move)
+      continue
+    }
+
+    is_retry = rng.chance(0.5)
+    standing = if is_retry { standing_after_retry(start, typed) } else { max(typed.size - 1, 0) }
+    lines.push(if is_retry { "retry" } else { "undo" })
+    if standing < typed.size { chances += 1 }
+    typed.truncate(standing)
+  }
+
+  with_machine(() => {
+    options = "--play both --width creek --number {number}"
+    plain = last_ending(transcript(options, typed.map(move => spell(move)).join(",")))
+    counted = if chances > 0 { "\nSecond chances: {chances}" } else { "" }
+    expected = plain.replace("\n\nComplete routes after", "{counted}\n\nComplete routes after")
+
+    // A last command that took nothing back may have been answered under the ending.
+    printed = last_ending(transcript(options, lines.join(",")))
+    expect printed.cut_text("Game over").0 == expected.cut_text("Game over").0
   })
 }

@@ -1,7 +1,8 @@
 #!/usr/bin/env python3
 """Plays the largest rivers through the built program, $PROGRAM, answering each prompt as it comes.
 
-It follows the hints, and checks them and the route counts against the river that was drawn.
+It follows the hints, and checks them and the route counts against the river that was drawn. Before
+that, it may play badly to the end of the game, and come back by `retry`.
 """
 import os
 import re
@@ -35,7 +36,7 @@ def read_river(printed):
     return deer, crocodiles, len(rows) - 1
 
 
-def play(side, number, opponent):
+def play(side, number, opponent, is_careless=False):
     arguments = ["--play", side, "--width", "flood", "--number", str(number), *opponent]
     game = subprocess.Popen([os.environ["PROGRAM"], *arguments], text=True, bufsize=1,
                             stdin=subprocess.PIPE, stdout=subprocess.PIPE)
@@ -44,7 +45,7 @@ def play(side, number, opponent):
         text = ""
         for line in game.stdout:
             text += line
-            if re.match(r"(Deer's|Crocodiles') move:", line):
+            if re.match(r"(Deer's|Crocodiles') move:|Game over:", line):
                 break
         return text
 
@@ -53,6 +54,16 @@ def play(side, number, opponent):
         return read_to_prompt()
 
     printed = read_to_prompt()
+    if is_careless:
+        # The crocodiles only wait, and the deer makes the last move that she's offered.
+        while "Complete routes after each move" not in printed:
+            prompt = printed.splitlines()[-1]
+            printed = say(re.split("[:,] ", prompt)[-1] if prompt.startswith("Deer") else "wait")
+        assert printed.endswith("\n\nGame over: undo, retry, quit\n"), printed
+        printed = say("retry")
+        assert printed.split("\n")[0].endswith(f". The {side} can win from here."), printed
+        assert say("retry").startswith(f"No need: the {side} can still win from here.\n")
+
     while "Complete routes after each move" not in printed:
         deer, crocodiles, top_row = read_river(printed)
         left = set(crocodiles.values())
@@ -66,6 +77,7 @@ def play(side, number, opponent):
         printed = say(move)
 
     assert f"THE {side.upper()} WIN" in printed, printed
+    assert ("\nSecond chances: 1\n" in printed) == is_careless, printed
     assert ("the last route was lost here" in printed) == (side == "crocodiles"), printed
     assert printed.endswith(f"\nFor the same river again: {' '.join(arguments)}\n"), printed
     assert game.wait() == 0
@@ -75,3 +87,7 @@ for number in [0, 1, 2, 3, 9999, 4294967295]:
     for opponent in [[], ["--computer", "gentle"]]:
         play("deer", number, opponent)
         play("crocodiles", number, opponent)
+
+for number in [0, 4294967295]:
+    play("deer", number, [], is_careless=True)
+    play("crocodiles", number, [], is_careless=True)
