@@ -9,6 +9,7 @@ pub type History {
 }
   claim @positions.size == @moves.size + 1
   claim every i in 0..@moves.size { is_legal(@positions[i], @moves[i]) }
+  claim every i in 0..@moves.size { @positions[i + 1] == @positions[i].after(@moves[i]) }
 
 pub fn History.new(take start: Game) -> History { History { positions: [start], moves: [] } }
 
@@ -49,4 +50,20 @@ pub fn History.fatal_move(self) -> Size? {
 
   index = try @positions.find_last_where(position => position.has_route())
   if index < @moves.size { index } else { none }
+}
+
+// The ending only sees a History, and moves that were taken back leave no trace in one.
+pub proof fn standing_moves_tell_all(a: History, b: History) {
+  require a.positions[0] == b.positions[0], a.moves == b.moves
+  claim a == b
+
+  same_positions(a, b, a.moves.size)
+}
+
+proof fn same_positions(a: History, b: History, played: Size) {
+  require a.positions[0] == b.positions[0], a.moves == b.moves, played <= a.moves.size
+  claim every i in 0..played + 1 { a.positions[i] == b.positions[i] }
+  decreases played
+
+  if played > 0 { same_positions(a, b, played - 1) }
 }

@@ -110,3 +110,17 @@ pub spec fn deer_wins(game: Game, style: Style) -> Bool {
     }
   }
 }
+
+// A person types each move of their side, unless all that they could do is wait.
+pub spec fn is_typed(game: Game, computer: Player?) -> Bool {
+  game.turn != computer and any move: Move { move is not :wait and is_legal(game, move) }
+}
+
+// The deer's sure win is a careful one. The crocodiles' beats a careful deer if she's the computer,
+// and any deer if she's a person.
+pub spec fn is_sure_win(game: Game, side: Player, computer: Player?) -> Bool {
+  match side {
+    :deer => deer_wins(game, :careful)
+    :crocodiles => not deer_wins(game, if computer == :deer { :careful } else { :bold })
+  }
+}
