@@ -1,8 +1,11 @@
 // A game as it's played at the terminal, where a person can take moves back.
+part proofs/duel
+
 import ./game { Game, Move, Player }
+import ./hints { hint }
 import ./history { History }
-import ./lookahead { boldness_loses_nothing, deer_can_force_win }
-import ./rules { is_legal, is_sure_win, is_typed }
+import ./lookahead { boldness_loses_nothing, deer_can_force_win, no_win_without_hope }
+import ./rules { is_careful, is_hopeful, is_legal, is_sure_win, is_typed, moves_left }
 
 pub type Duel {
   pub readonly history: History,   // It only has the moves that stand.
@@ -68,6 +71,11 @@ pub fn Duel.retry(edit self, side: Player) -> Retry {
     if is_worth_retrying(game, side, @computer) and result != :no_need {
       result is :back_before(_) and at <= @history.moves.size
     }
+  }
+
+  // A side that's told it can win does, by following its hints.
+  claim if result != :no_sure_win { wins_by_hints(@now(), side, @computer) } by {
+    hints_keep_a_sure_win(@now(), side, @computer)
   }
 
   if @has_sure_win(@now(), side) { return :no_need }
