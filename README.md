@@ -42,8 +42,9 @@ A game's last line gives the options for another go, with the same river, side a
 
 ## Second chances
 Take as many as you like. The ending counts them, and otherwise only tells of the moves that stand.
-- **`undo`** takes back the latest move that was typed, whoever typed it, and all that the computer
-  has done since. An order and the hop after it are two moves, and a typed `wait` is one too.
+- **`undo`** takes back the latest move that was typed, whoever typed it, and everything since,
+  including the computer's moves. An order and the hop after it are two moves, and a typed `wait` is
+  a move too.
 - **`retry`** is for the side that's being asked to move. It goes back to that side's latest typed
   move that was made with a *sure win* in hand, and from there its hints win whatever the other side
   plays. The deer's sure win has to be a careful one (see below). The crocodiles' has to beat a
@@ -75,6 +76,12 @@ code. The proofs are about moves and answers. They stop before typing is read or
 - The look-ahead names the side that can force a win, with either kind of deer.
 - The computer only makes allowed moves. Its deer is careful for as long as a route survives or her
   orders can bring one back.
+- `undo` goes back to the latest typed move that stands, and `retry` to the side's latest typed move
+  with a sure win. The game is then exactly as it was on that turn, with one more second chance
+  counted. They change nothing if there's no such move, or if `retry` finds a sure win right now.
+- Once `retry` says that a side can win, it does win by following its hints, against any moves by a
+  person or by the computer.
+- The record that the ending is made from depends only on the starting river and the standing moves.
 
 ## What's checked as it runs
 The proved search and look-ahead check each river before it's dealt. So every starting river has at
@@ -87,6 +94,8 @@ one order (or one patience) fewer. Each move is checked against the rules before
 - That the person's side is the favored one, and that a whole game of hints beats the computer.
 - Which move a hint or the computer picks, beyond what's proved above.
 - Which reason is given for a refused move, and which way back the ending names.
+- Which side `retry` is for, when the "Game over" prompt comes, and that play resumes after it.
+- That the printed ending is the one that the standing moves alone would give.
 - That the options on the last line give the same river, side and kind of opponent.
 - The reading of commands and options, the exit codes, and all that's printed: the words, the
   drawings, the moves in the prompt, and the numbers in the status line, the routes and the ending.
