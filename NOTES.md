@@ -2,6 +2,10 @@
 
 ## Open questions
 SPEC.md is a short brief, so these were decided here.
+- **Should the deer's hint name a hop that leaves no route, if she'd have a sure win after it?** No.
+  That happens when she can give her order after the hop. The hint is meant to name every winning
+  move, but SPEC.md and rule 4 forbid such a hop, and they come first. So a child who makes one can
+  still win by a move that her hint left out.
 - **Which crocodile may shift?** Only one that's uncounted, hasn't shifted before, and is out of
   the deer's reach. If they could also dodge from under her feet, she'd lose most rivers however
   well she played.
@@ -10,8 +14,6 @@ SPEC.md is a short brief, so these were decided here.
   routes back, so "where the last one was lost" is the latest move that took them from some to none.
 - **Does the game stop when no route is left?** No. It goes on until she can't move, so that the
   ending has something to reveal.
-- **For `retry`, are an order and the hop after it one turn or two?** Two, as they're two moves for
-  `undo`. If her order kept a sure win and her hop lost it, she goes back to before the hop.
 
 ## Rules that must always hold
 These are about the moves that stand, and not those that `undo` or `retry` has taken back.
@@ -34,6 +36,8 @@ These are about the moves that stand, and not those that `undo` or `retry` has t
 11. After `retry` goes back, that side wins by following its hints, whatever its opponent plays.
 12. A game's ending is the same as if only its standing moves had been played, apart from the line
     of second chances.
+13. When the deer has a sure win, she still has one after any of the moves that her hint names.
+14. Asking for a hint changes nothing in the game, and asking again gives the same answer.
 
 ## Other rules that a player would notice
 - A river is dealt so that the person's side can force a win, but couldn't with one order (or one
@@ -47,7 +51,11 @@ These are about the moves that stand, and not those that `undo` or `retry` has t
   numbers may give the same river.
 - After the start, the count of routes is only shown when someone asks, and in the ending.
 - She may give several orders in one turn, and she hasn't lost while she can give one.
-- When only an order can bring a route back, the hint offers the order, and no hop.
+- The deer's hint names every move after which she'd have a sure win, apart from the hops that
+  rule 4 forbids. If there's none, it names one move that keeps a route or leads back to one.
+- A hint's moves go on one line, spelled and ordered as in the prompt, with "or" before the last and
+  commas between the others.
+- When only an order can bring a route back, the hint offers no hop.
 - If orders could have brought a route back on any turn after the last was lost, the ending names
   the first that she could have given.
 - If the crocodiles have no shift to make, their turn passes without a word.
@@ -56,6 +64,8 @@ These are about the moves that stand, and not those that `undo` or `retry` has t
   At the "Game over" prompt, they only print the last line, and no second ending.
 - At that prompt, `look`, an empty line and `help` work as usual. Any other line that it doesn't
   offer, even `hint` or `routes`, gets "The game is over."
+- For `retry`, an order and the hop after it are two turns. If her order kept a sure win and her hop
+  lost it, she goes back to before the hop.
 - After going back, the river is drawn and the move is asked for. The computer needn't answer as it
   did before. If `undo` or `retry` takes nothing back, it says why, and the same prompt follows.
 - "Second chances" comes directly under the verdict, and is left out if there were none. It counts
