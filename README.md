@@ -40,6 +40,12 @@ A game's last line gives the options for another go, with the same river, side a
   shift once.
 - **Anyone** can type `hint`, `routes`, `look`, `help` or `quit`.
 
+The deer's hint names every move after which she'd have a *sure win* (see `retry` below), as in
+`Hint: hop F, order E or order I`. That includes `bank`, and an order that she doesn't need yet. But
+it never names a hop that leaves no complete route, even if a later order would still win. With no
+winning move to name, it names one that keeps a route or leads back to one, or says that none is
+left. The crocodiles' hint names one move.
+
 ## Second chances
 Take as many as you like. The ending counts them, and otherwise only tells of the moves that stand.
 - **`undo`** takes back the latest move that was typed, whoever typed it, and everything since,

@@ -1,4 +1,4 @@
-// Chooses the move to suggest to whoever's turn it is.
+// Chooses the moves to suggest to whoever's turn it is.
 import ./game { Game, Move }
 import ./lookahead {
   boldness_loses_nothing, careful_moves, has_hope, hope_lasts, is_winning, no_win_without_hope,
@@ -7,6 +7,18 @@ import ./river { Crocodile }
 import ./routes { Route, survives }
 import ./rules { deer_wins, is_careful, is_hopeful, is_legal }
 
+// Returns what a player who asks for a hint is told, in the order of the prompt.
+pub fn hinted_moves(game: Game) -> List<Move> uses nothing {
+  if game.turn == :deer {
+    // She may have a sure win after a hop that leaves no route, but a hint never offers that hop.
+    winning = careful_moves(game).filter(move => is_winning(game, move, :careful))
+    if not winning.is_empty() { return winning }
+  }
+
+  if hint(game) is some(move) { [move] } else { [] }
+}
+
+// Picks a single move, which is all that the computer and the ending need.
 // Returns none if the game is over, or if no route is left and no order can bring one back.
 pub fn hint(game: Game) -> Move? {
   claim if result is some(move) { game.allows(move) }

@@ -1,4 +1,5 @@
 import ./deal { deal }
+import ./duel { Duel }
 import ./game { Player }
 import ./lookahead { deer_can_force_win }
 import ./sketches { game_on, hop, order, random_game, shift }
@@ -26,6 +27,39 @@ test "the deer gets a hint whenever there's hope" (seed: u16, moves: u8) {
   if game.turn == :deer and not game.has_crossed {
     expect (hint(game) is not none) == has_hope(game)
   }
+}
+
+fn retry_finds_a_sure_win(game: Game) -> Bool {
+  var duel = Duel.new(game, none)
+  duel.retry(:deer) == :no_need
+}
+
+test "her hint names each move that retry calls a sure win, or else just one" (seed: u16) {
+  for played in 0..14 {
+    game = random_game(seed, played)
+    winning = game.moves().filter(move => {
+      next = game.after(move)
+      retry_finds_a_sure_win(next) and not (move is :hop(_) and next.routes().is_empty())
+    })
+
+    if game.turn == :deer and not winning.is_empty() {
+      expect hinted_moves(game) == winning
+    } else {
+      expect hinted_moves(game).size <= 1 and hinted_moves(game).first() == hint(game)
+    }
+  }
+}
+
+test "a hop that leaves no route isn't named, even if she'd have a sure win after it" {
+  game = deal(:creek, 7, :deer).after(hop("B")).after(shift("G", :right))
+  expect game.after(hop("D")).routes().is_empty() and retry_finds_a_sure_win(game.after(hop("D")))
+  expect hinted_moves(game) == [hop("A"), order("G")]
+}
+
+test "a move that only wins for a bold deer isn't named" {
+  game = game_on("...G .EF. ABCD", [hop("D"), shift("G", :down)])
+  expect deer_can_force_win(game, :bold) and not is_winning(game, order("G"), :bold)
+  expect hinted_moves(game) == [order("G")]
 }
 
 test "whoever can force a win gets it by hints, against careful play" (

@@ -81,7 +81,7 @@ test "a mistake is explained, and doesn't cost the turn" with scenarios {
 
 test "hints and routes follow the river as it changes" with scenarios {
   with_machine(() => {
-    expect transcript(creek, "hint").contains("Hint: hop A\n")
+    expect transcript(creek, "hint").contains("Hint: hop A, hop B or hop C\n")
     expect transcript(creek, "b,wait,routes")
       .contains("survive:\n  A D C E F G bank\n  A D C F E G bank\n  A D E C F G bank\n")
     expect transcript(creek, "b,wait,c,wait,f,wait,routes,hint").contains("""
@@ -617,5 +617,69 @@ test "a game ends as if only its standing moves had been played" (number: u8, se
     // A last command that took nothing back may have been answered under the ending.
     printed = last_ending(transcript(options, lines.join(",")))
     expect printed.cut_text("Game over").0 == expected.cut_text("Game over").0
+  })
+}
+
+// Returns the line that answers each `hint`.
+fn hints_given(arguments: Str, lines: Str) -> List<Text> {
+  printed = transcript(arguments, lines)
+  printed.lines()
+    .filter(line => line.starts_with("Hint: ") or line.contains("no order can"))
+    .map(line => "{line}")
+}
+
+test "the deer's hint names every winning move, and the crocodiles' names one" with scenarios {
+  with_machine(() => {
+    expect hints_given(creek, "hint,hop C,hint,shift G left,hint,hint,quit") == [
+      "Hint: hop A, hop B or hop C",
+      "Hint: wait",
+      "Hint: hop B, hop D or hop F",
+      "Hint: hop B, hop D or hop F",
+    ]
+  })
+}
+
+test "her hints name hops, an order and the bank, and no hop that leaves no route" with scenarios {
+  with_machine(() => {
+    lines = "hint,hop B,hint,hop D,hint,order C,hint,hop A,hop E,hint,hop C,hop F,hop G,hint,bank"
+    expect hints_given("--play deer --width creek --number 25", lines) == [
+      "Hint: hop A or hop B",
+      "Hint: hop A or hop D",
+      "Hint: order C",
+      "Hint: hop A",
+      "Hint: hop C",
+      "Hint: bank",
+    ]
+  })
+}
+
+test "her hint names orders that she doesn't need yet, and is the same after undo" with scenarios {
+  with_machine(() => {
+    lines = "hint,d,hint,g,c,b,a,hint,order i,f,hint,h,undo,hint,e,hint,quit"
+    expect hints_given("--play deer --width river --number 13", lines) == [
+      "Hint: hop C or hop D",
+      "Hint: hop C or hop G",
+      "Hint: hop F, order E or order I",
+      "Hint: hop E or hop H",
+      "Hint: hop E or hop H",
+      "Hint: hop H",
+    ]
+  })
+}
+
+test "with two orders in hand, her hint names each one that wins" with scenarios {
+  set_time_limit(120s)
+  with_machine(() => {
+    expect hints_given("--play both --width flood --number 3", "a,k left,d,g down,hint,quit")
+      == ["Hint: hop C, order G or order K"]
+  })
+}
+
+test "with no winning move, her hint names one move or says that no route is left" with scenarios {
+  with_machine(() => {
+    expect hints_given("--play both --width creek --number 19", "hint,b,wait,hint,retry,hint,quit")
+      == ["Hint: hop A", "Hint: hop A", "Hint: hop A"]
+    expect hints_given("--play both --width creek --number 4", "hint,b,wait,hint,quit")
+      == ["Hint: hop C", "No complete route is left, and no order can bring one back."]
   })
 }

@@ -90,9 +90,10 @@ pub table explain(refusal: Refusal) -> Str {
   :no_room           => "There's no open water for it there."
 }
 
-pub fn advise(hint: Move?) -> Text {
-  move = hint else return "No complete route is left, and no order can bring one back."
-  "Hint: {spell(move)}"
+pub fn advise(moves: [Move]) -> Text {
+  last = moves.last() else return "No complete route is left, and no order can bring one back."
+  others = moves[..moves.size - 1].map(move => spell(move)).join(", ")
+  if others.is_empty() { "Hint: {spell(last)}" } else { "Hint: {others} or {spell(last)}" }
 }
 
 pub fn tell_undo(taken_back: Move?) -> Text {

@@ -1,10 +1,11 @@
 #!/usr/bin/env python3
 """Plays the largest rivers through the built program, $PROGRAM, answering each prompt as it comes.
 
-It follows the hints, and checks them and the route counts against the river that was drawn. Before
-that, it may play badly to the end of the game, and come back by `retry`.
+It makes any move that a hint names, and checks the hints and the route counts against the river
+that was drawn. Before that, it may play badly to the end of the game, and come back by `retry`.
 """
 import os
+import random
 import re
 import subprocess
 
@@ -40,6 +41,7 @@ def play(side, number, opponent, is_careless=False):
     arguments = ["--play", side, "--width", "flood", "--number", str(number), *opponent]
     game = subprocess.Popen([os.environ["PROGRAM"], *arguments], text=True, bufsize=1,
                             stdin=subprocess.PIPE, stdout=subprocess.PIPE)
+    rng = random.Random(number)
 
     def read_to_prompt():
         text = ""
@@ -70,11 +72,13 @@ def play(side, number, opponent, is_careless=False):
         shown = say("routes").split()[0].replace("No", "0")
         assert int(shown) == count_routes(deer, left, top_row), printed
 
-        move = re.match(r"Hint: (.*)", say("hint"))[1]
-        if move.startswith("hop "):
-            spot = crocodiles[move[-1]]
-            assert count_routes(spot, left - {spot}, top_row) > 0, printed + move
-        printed = say(move)
+        moves = re.split(", | or ", re.match(r"Hint: (.*)", say("hint"))[1])
+        assert side == "deer" or len(moves) == 1, moves
+        for move in moves:
+            if move.startswith("hop "):
+                spot = crocodiles[move[-1]]
+                assert count_routes(spot, left - {spot}, top_row) > 0, printed + move
+        printed = say(rng.choice(moves))
 
     assert f"THE {side.upper()} WIN" in printed, printed
     assert ("\nSecond chances: 1\n" in printed) == is_careless, printed
