@@ -683,3 +683,29 @@ test "with no winning move, her hint names one move or says that no route is lef
       == ["Hint: hop C", "No complete route is left, and no order can bring one back."]
   })
 }
+
+test "asking for a hint changes nothing, and asking again gives the same answer" (
+  number: u8,
+  seed: u16,
+) with scenarios {
+  start = deal(:creek, number, :deer)
+  var rng = random.new(seed), typed = List<Move>(), answers = List<Text>()
+  loop {
+    game = replay(start, typed)
+    typed.push(rng.choice(game.moves()) else break)
+    answers.push("{story.advise(hinted_moves(game))}\n{story.prompt(game)}\n".repeat(2))
+  }
+
+  with_machine(() => {
+    options = "--play both --width creek --number {number}"
+    var printed = transcript(options, typed.map(move => "hint,hint,{spell(move)}").join(","))
+
+    // Without each pair of answers and their prompts, it's the game in which nobody asked.
+    for pair in answers {
+      (before, some(rest)) = printed.cut_text(pair) else panic("the answers weren't {pair}")
+      printed = before + rest
+    }
+
+    expect printed == transcript(options, typed.map(move => spell(move)).join(","))
+  })
+}
