@@ -1,17 +1,54 @@
 // Chooses the moves to suggest to whoever's turn it is.
-import ./game { Game, Move }
+import ./game { Game, Move, Player }
 import ./lookahead {
   boldness_loses_nothing, careful_moves, has_hope, hope_lasts, is_winning, no_win_without_hope,
 }
 import ./river { Crocodile }
 import ./routes { Route, survives }
-import ./rules { deer_wins, is_careful, is_hopeful, is_legal }
+import ./rules { deer_wins, is_careful, is_hopeful, is_legal, is_sure_win }
 
 // Returns what a player who asks for a hint is told, in the order of the prompt.
 pub fn hinted_moves(game: Game) -> List<Move> uses nothing {
+  claim every move in result { game.allows(move) }
+
+  // The deer is told every careful move that keeps a sure win, and no other.
+  claim if game.turn == :deer and deer_wins(game, :careful) {
+    every move: Move {
+      result.has(move) == (is_careful(game, move) and deer_wins(game.after(move), :careful))
+    }
+  }
+
+  // Without a sure win she's told one move at most, as the crocodiles always are.
+  claim if game.turn == :crocodiles or not deer_wins(game, :careful) { result.size <= 1 }
+
+  // A hint never offers a hop that already leaves no complete route.
+  claim every move in result {
+    if move is :hop(crocodile) {
+      any route: Route { survives(game.river, game.counted + [crocodile], route) }
+    }
+  }
+
+  // The deer is only told to give up when she has no hope, and the crocodiles never are.
+  claim result.is_empty() == (game.has_crossed or game.turn == :deer and not is_hopeful(game))
+  claim if game.turn == :deer {
+    every move in result { is_hopeful(game.after(move)) }
+  }
+
+  // A side with a sure win still has one after any of these moves, whoever plays the deer.
+  claim every computer: Player? {
+    if is_sure_win(game, game.turn, computer) {
+      every move in result { is_sure_win(game.after(move), game.turn, computer) }
+    }
+  }
+
   if game.turn == :deer {
     // She may have a sure win after a hop that leaves no route, but a hint never offers that hop.
     winning = careful_moves(game).filter(move => is_winning(game, move, :careful))
+    prove every move in winning { is_hopeful(game.after(move)) } by {
+      if move is not :hop(_) { no_win_without_hope(game.after(move), :careful) }
+    }
+
+    proof no_win_without_hope(game, :careful)
     if not winning.is_empty() { return winning }
   }
 

@@ -7,16 +7,17 @@ spec fn might_play(game: Game, move: Move, computer: Player?) -> Bool {
     and (computer != :deer or game.turn != :deer or not is_hopeful(game) or is_careful(game, move))
 }
 
-// The side always has a hint, and wins by taking each one, whatever its opponent plays.
+// The side always has a hint, and wins by any move that each one names, whatever its opponent
+// plays.
 spec fn wins_by_hints(game: Game, side: Player, computer: Player?) -> Bool {
   decreases moves_left(game)
 
   if game.winner() is some(winner) { return winner == side }
   if game.turn == side {
-    if hint(game) returns advice {
-      advice is some(move)
-        and is_legal(game, move)
-        and wins_by_hints(game.after(move), side, computer)
+    if hinted_moves(game) returns moves {
+      not moves.is_empty() and every move in moves {
+        is_legal(game, move) and wins_by_hints(game.after(move), side, computer)
+      }
     }
   } else {
     every move: Move {
@@ -39,7 +40,12 @@ proof fn hints_keep_a_sure_win(game: Game, side: Player, computer: Player?) {
   }
 
   if game.turn == side {
-    if hint(game) is some(move) { hints_keep_a_sure_win(game.after(move), side, computer) }
+    moves = hinted_moves(game)
+    prove every move in moves {
+      is_legal(game, move) and wins_by_hints(game.after(move), side, computer)
+    } by {
+      hints_keep_a_sure_win(game.after(move), side, computer)
+    }
   } else {
     prove every move: Move {
       if might_play(game, move, computer) { wins_by_hints(game.after(move), side, computer) }
