@@ -72,8 +72,11 @@ code. The proofs are about moves and answers. They stop before typing is read or
   twice. An order puts that one crocodile back at its place, and is used up.
 - The route search finds every surviving route, once each, and nothing else.
 - The move that the ending blames had a route before it, and none at any time after.
-- A hint is an allowed move, and never a hop that leaves no complete route. During a game, only the
-  deer can go without one, and only when no route is left and her orders can't bring one back.
+- A hint only names allowed moves, and never a hop that leaves no complete route. During a game,
+  only the deer can go without one, and only when no route is left and her orders can't bring one
+  back.
+- When the deer has a sure win, her hint names exactly the moves after which she still has one, less
+  any hop that leaves no route. Every other hint names one move at most.
 - Crocodiles who can force a win, whatever the deer does, still can after they take a hint, or after
   a sly computer moves for them.
 - The same goes for either side if the deer is *careful*, and only hops where a route is left. A
@@ -85,8 +88,8 @@ code. The proofs are about moves and answers. They stop before typing is read or
 - `undo` goes back to the latest typed move that stands, and `retry` to the side's latest typed move
   with a sure win. The game is then exactly as it was on that turn, with one more second chance
   counted. They change nothing if there's no such move, or if `retry` finds a sure win right now.
-- Once `retry` says that a side can win, it does win by following its hints, against any moves by a
-  person or by the computer.
+- Once `retry` says that a side can win, it does win by following its hints, whichever of their
+  moves it picks, against any moves by a person or by the computer.
 - The record that the ending is made from depends only on the starting river and the standing moves.
 
 ## What's checked as it runs
@@ -99,6 +102,8 @@ one order (or one patience) fewer. Each move is checked against the rules before
 - That a number deals the river that it did in earlier versions, on ten sample rivers.
 - That the person's side is the favored one, and that a whole game of hints beats the computer.
 - Which move a hint or the computer picks, beyond what's proved above.
+- That a hint names each move once, in the prompt's order.
+- That asking for a hint changes nothing in the game, and asking again gives the same answer.
 - Which reason is given for a refused move, and which way back the ending names.
 - Which side `retry` is for, when the "Game over" prompt comes, and that play resumes after it.
 - That the printed ending is the one that the standing moves alone would give.
