@@ -61,8 +61,15 @@ Take as many as you like. The ending counts them, and otherwise only tells of th
   against the computer, or called off, just ends.
 
 ## What's proved
-src/rules.stet and the end of src/river.stet state the rules for the proofs, apart from the game's
-code. The proofs are about moves and answers. They stop before typing is read or words are printed.
+The proofs are about moves and answers. They don't cover reading what's typed or printing words, and
+they don't rule out a crash or a long wait. They rely on the rules as written in src/rules.stet and
+at the end of src/river.stet, separately from the game's code.
+
+A *careful* deer only hops where a complete route is left. A *bold* deer may hop where none is, and
+bring one back with a later order. Her hints and her sure wins are careful ones. So where only a
+bold hop would win, `retry` finds no sure win, and her hint may name a move that loses.
+
+**The game**
 - No crocodile is counted twice, a counted one never moves, and no two share a spot.
 - The deer wins only by reaching the far bank, along a complete route, with all of them counted.
   She loses only when she has no move, and never while a route survives. Every game ends.
@@ -72,25 +79,28 @@ code. The proofs are about moves and answers. They stop before typing is read or
   twice. An order puts that one crocodile back at its place, and is used up.
 - The route search finds every surviving route, once each, and nothing else.
 - The move that the ending blames had a route before it, and none at any time after.
-- A hint only names allowed moves, and never a hop that leaves no complete route. During a game,
-  only the deer can go without one, and only when no route is left and her orders can't bring one
-  back.
-- When the deer has a sure win, her hint names exactly the moves after which she still has one, less
-  any hop that leaves no route. Every other hint names one move at most.
-- Crocodiles who can force a win, whatever the deer does, still can after they take a hint, or after
-  a sly computer moves for them.
-- The same goes for either side if the deer is *careful*, and only hops where a route is left. A
-  *bold* deer can win some other games, by hopping where none is and giving her order later. Hints
-  never offer such a hop, so they can miss that kind of win.
-- The look-ahead names the side that can force a win, with either kind of deer.
+
+**Hints and the computer**
+- The look-ahead is right about which side can force a win, with a careful deer or a bold one.
+- A hint only names allowed moves, and never a hop that leaves no complete route.
+- The crocodiles always get a hint. So does the deer, unless no route is left and her orders can't
+  bring one back.
+- When the deer has a sure win, her hint names exactly the moves after which she still has one,
+  except for bold hops. Every other hint names one move at most.
+- If the crocodiles can force a win against any deer, they still can after following a hint. If they
+  can only force one against a careful deer, a hint keeps that win.
+- The sly computer (the default) keeps those wins too, and as the deer it keeps a sure win.
 - The computer only makes allowed moves. Its deer is careful for as long as a route survives or her
   orders can bring one back.
-- `undo` goes back to the latest typed move that stands, and `retry` to the side's latest typed move
-  with a sure win. The game is then exactly as it was on that turn, with one more second chance
-  counted. They change nothing if there's no such move, or if `retry` finds a sure win right now.
-- Once `retry` says that a side can win, it does win by following its hints, whichever of their
-  moves it picks, against any moves by a person or by the computer.
-- The record that the ending is made from depends only on the starting river and the standing moves.
+
+**Second chances**
+- `undo` goes back to just before the latest typed move that stands. `retry` goes back to just
+  before the side's latest typed move that was made with a sure win. The game is then exactly as it
+  was on that turn, with one more second chance counted.
+- They change nothing if there's no such move, or if `retry` finds a sure win right now.
+- Once `retry` says that a side can win, that side does win by playing any move that each hint
+  names, whatever the other person or the computer plays.
+- Moves that were taken back leave no trace in the record that the ending is made from.
 
 ## What's checked as it runs
 The proved search and look-ahead check each river before it's dealt. So every starting river has at
@@ -101,7 +111,8 @@ one order (or one patience) fewer. Each move is checked against the rules before
 - That dealing finishes, with the right number of crocodiles. A flood can take a few seconds.
 - That a number deals the river that it did in earlier versions, on ten sample rivers.
 - That the person's side is the favored one, and that a whole game of hints beats the computer.
-- Which move a hint or the computer picks, beyond what's proved above.
+- Which move a hint or the computer picks, beyond what's proved above. When the deer has no sure
+  win, her hint isn't always her best move, and may spend an order that she doesn't need.
 - That a hint names each move once, in the prompt's order.
 - That asking for a hint changes nothing in the game, and asking again gives the same answer.
 - Which reason is given for a refused move, and which way back the ending names.
