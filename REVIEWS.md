@@ -35,3 +35,30 @@ winning move, and then the hint names a losing one, in the same words as a winni
   to offer.
 - **How often:** in the random games, a winning hop was left out of about 5,300 of 139,000 hints,
   and in 23 more such a hop was her only way to win.
+
+## 2027-01-08, second review, at 212f682
+No new bug. The code hasn't changed, so the bug and the question above are still open.
+
+### What was tried
+The first review played random games through pipes. This one tried whole ranges, the hardest floods
+and a real terminal, all on the built program.
+- Every deal that a game without `--number` can get: 1 to 9999, at each width and for each favored
+  side. All 59,994 finished, with at least four routes, and the slowest took 1.9 s.
+- Every position of all 112 different two-person creeks among those, and of 21 rivers: about a
+  million, walked by `undo`. Each prompt, hint and count of routes agreed with a separately written
+  solver, and so did the verdict, chart and blamed move of about 425,000 endings.
+- Each of the 990 different creeks and rivers, against both computers, with the side chosen at the
+  opening question. Playing any move that the hints named won all 1,980 games.
+- The 160 floods with the most routes or the slowest deals: random play and then `retry`, and on the
+  deer's 80, a hint after every first hop and every answer to it. The side that `retry` sent back
+  won by its hints all 374 times, and the slowest answer took 1.9 s.
+- A terminal: Ctrl-C, an arrow key, a resize signal, stopping and resuming, and Ctrl-D at each kind
+  of prompt and in the middle of a line. Also wrong answers to the opening question, and a command
+  that arrives in pieces on a non-blocking pipe.
+
+### More on the question for the owner
+The hint that names a losing move, when only a hop that leaves no route would win, also comes on
+creeks, which the youngest play. It's in 38 positions of the 112 creeks, and can be her second turn.
+- **Input:** `--play both --width creek --number 113`, then `c`, `d up`, `hint`.
+- **What it did:** `Hint: order D`, after which the crocodiles can force a win. `hop B` wins whatever
+  they do.
