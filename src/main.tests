@@ -709,3 +709,34 @@ test "asking for a hint changes nothing, and asking again gives the same answer"
     expect printed == transcript(options, typed.map(move => spell(move)).join(","))
   })
 }
+
+const warning = "That isn't a sure win. Type retry to go back to one."
+
+test "where only a hop that leaves no route would win, her hint says that it's no sure win"
+    with scenarios {
+  with_machine(() => {
+    expect outline("--play both --width creek --number 113", "c,d up,hint,hint,retry,hint,quit")
+      .contains("""
+        Deer's move: hop B, hop E, order D
+        Hint: order D
+        {warning}
+        Deer's move: hop B, hop E, order D
+        Hint: order D
+        {warning}
+        Deer's move: hop B, hop E, order D
+        Back to before "hop C". The deer can win from here.
+        Counted: 0 of 7   Her orders: 1   Their patience: 2
+        Deer's move: hop A, hop B, hop C
+        Hint: hop A
+        Deer's move: hop A, hop B, hop C
+        """)
+  })
+}
+
+test "the warning stops once she has made that hop, and has a sure win again" with scenarios {
+  with_machine(() => {
+    printed = outline("--play deer --width river --number 188", "a,hint,b,hint,quit")
+    expect printed.contains("Hint: order I\n{warning}\nDeer's move: hop B, hop C, hop D, order I\n")
+    expect printed.contains("Hint: order I\nDeer's move: hop C, hop D, order I\n")
+  })
+}
