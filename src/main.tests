@@ -740,3 +740,34 @@ test "the warning stops once she has made that hop, and has a sure win again" wi
     expect printed.contains("Hint: order I\nDeer's move: hop C, hop D, order I\n")
   })
 }
+
+test "the warning follows just those hints that name the deer a move with no sure win" (
+  number: u8,
+  seed: u16,
+) with scenarios {
+  start = deal(:creek, number, :deer)
+  var rng = random.new(seed), typed = List<Move>(), turns = List<Game>()
+  loop {
+    game = replay(start, typed)
+    typed.push(rng.choice(game.moves()) else break)
+    turns.push(game)
+  }
+
+  with_machine(() => {
+    options = "--play both --width creek --number {number}"
+    lines = transcript(options, typed.map(move => "hint,{spell(move)}").join(",")).lines()
+
+    // Each turn has two prompts, with the answer to `hint` between them.
+    var prompts = List<Size>()
+    for at, line in lines {
+      if line.cut(':').0 is "Deer's move" | "Crocodiles' move" { prompts.push(at) }
+    }
+
+    expect prompts.size == 2 * turns.size
+    for turn, game in turns {
+      answer = lines[prompts[2 * turn] + 1..prompts[2 * turn + 1]]
+      is_risky = game.turn == :deer and answer[0].starts_with("Hint: ") and not is_sure(game, :deer)
+      expect answer[1..].join("\n") == if is_risky { warning } else { "" }
+    }
+  })
+}
