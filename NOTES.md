@@ -2,10 +2,6 @@
 
 ## Open questions
 SPEC.md is a short brief, so these were decided here.
-- **Should the deer's hint name a hop that leaves no route, if she'd have a sure win after it?** No.
-  That happens when she can give her order after the hop. The hint is meant to name every winning
-  move, but SPEC.md and rule 4 forbid such a hop, and they come first. So a child who makes one can
-  still win by a move that her hint left out.
 - **Which crocodile may shift?** Only one that's uncounted, hasn't shifted before, and is out of
   the deer's reach. If they could also dodge from under her feet, she'd lose most rivers however
   well she played.
@@ -20,7 +16,8 @@ These are about the moves that stand, and not those that `undo` or `retry` has t
 1. No crocodile is counted twice.
 2. The deer wins only by reaching the far bank with all of them counted.
 3. Every starting river has a complete route.
-4. A hint never offers a hop that already leaves no complete route.
+4. A hint never offers a hop that already leaves no complete route, or tells of one, even when it's
+   her only win.
 5. The routes that the computer shows are the ones that really survive, each counted once, and the
    ending blames the move that really lost the last one.
 6. Nobody cheats: a move is allowed only as README.md says, and only in turn. Each shift costs
@@ -38,6 +35,7 @@ These are about the moves that stand, and not those that `undo` or `retry` has t
     of second chances.
 13. When the deer has a sure win, she still has one after any of the moves that her hint names.
 14. Asking for a hint changes nothing in the game, and asking again gives the same answer.
+15. When the deer's hint names a move, the warning follows exactly when she has no sure win.
 
 ## Other rules that a player would notice
 - A river is dealt so that the person's side can force a win, but couldn't with one order (or one

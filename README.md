@@ -41,10 +41,16 @@ A game's last line gives the options for another go, with the same river, side a
 - **Anyone** can type `hint`, `routes`, `look`, `help` or `quit`.
 
 The deer's hint names every move after which she'd have a *sure win* (see `retry` below), as in
-`Hint: hop F, order E or order I`. That includes `bank`, and an order that she doesn't need yet. But
-it never names a hop that leaves no complete route, even if a later order would still win. With no
-winning move to name, it names one that keeps a route or leads back to one, or says that none is
-left. The crocodiles' hint names one move.
+`Hint: hop F, order E or order I`. That includes `bank`, and an order that she doesn't need yet. If
+she has no sure win, it says that no route is left, or else names one move that keeps a route or
+leads back to one, and warns her:
+
+    Hint: order D
+    That isn't a sure win. Type retry to go back to one.
+
+A hint never names or tells of a hop that leaves no complete route, even if a later order would
+still win. Where such a hop is her only win, she gets the same warning, and `retry` goes back as
+usual. The crocodiles' hint names one move, and never has the warning.
 
 ## Second chances
 Take as many as you like. The ending counts them, and otherwise only tells of the moves that stand.
@@ -67,7 +73,7 @@ at the end of src/river.stet, separately from the game's code.
 
 A *careful* deer only hops where a complete route is left. A *bold* deer may hop where none is, and
 bring one back with a later order. Her hints and her sure wins are careful ones. So where only a
-bold hop would win, `retry` finds no sure win, and her hint may name a move that loses.
+bold hop would win, `retry` finds no sure win, and her hint has the warning.
 
 **The game**
 - No crocodile is counted twice, a counted one never moves, and no two share a spot.
@@ -87,6 +93,8 @@ bold hop would win, `retry` finds no sure win, and her hint may name a move that
   bring one back.
 - When the deer has a sure win, her hint names exactly the moves after which she still has one,
   except for bold hops. Every other hint names one move at most.
+- A hint has the warning exactly when it names the deer a move and she has no sure win. Printing
+  that line is only tested.
 - If the crocodiles can force a win against any deer, they still can after following a hint. If they
   can only force one against a careful deer, a hint keeps that win.
 - The sly computer (the default) keeps those wins too, and as the deer it keeps a sure win.

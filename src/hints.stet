@@ -7,38 +7,52 @@ import ./river { Crocodile }
 import ./routes { Route, survives }
 import ./rules { deer_wins, is_careful, is_hopeful, is_legal, is_sure_win }
 
-// Returns what a player who asks for a hint is told, in the order of the prompt.
-pub fn hinted_moves(game: Game) -> List<Move> uses nothing {
-  claim every move in result { game.allows(move) }
+pub data Advice {
+  moves: List<Move>,  // They're in the order of the prompt.
+  has_warning: Bool,  // The deer is warned that her move isn't a sure win.
+}
+
+// Returns what a player who asks for a hint is told.
+pub fn advice_for(game: Game) -> Advice uses nothing {
+  claim every move in result.moves { game.allows(move) }
 
   // The deer is told every careful move that keeps a sure win, and no other.
   claim if game.turn == :deer and deer_wins(game, :careful) {
     every move: Move {
-      result.has(move) == (is_careful(game, move) and deer_wins(game.after(move), :careful))
+      result.moves.has(move) == (is_careful(game, move) and deer_wins(game.after(move), :careful))
     }
   }
 
   // Without a sure win she's told one move at most, as the crocodiles always are.
-  claim if game.turn == :crocodiles or not deer_wins(game, :careful) { result.size <= 1 }
+  claim if game.turn == :crocodiles or not deer_wins(game, :careful) { result.moves.size <= 1 }
 
   // A hint never offers a hop that already leaves no complete route.
-  claim every move in result {
+  claim every move in result.moves {
     if move is :hop(crocodile) {
       any route: Route { survives(game.river, game.counted + [crocodile], route) }
     }
   }
 
   // The deer is only told to give up when she has no hope, and the crocodiles never are.
-  claim result.is_empty() == (game.has_crossed or game.turn == :deer and not is_hopeful(game))
+  claim result.moves.is_empty() == (game.has_crossed or game.turn == :deer and not is_hopeful(game))
   claim if game.turn == :deer {
-    every move in result { is_hopeful(game.after(move)) }
+    every move in result.moves { is_hopeful(game.after(move)) }
   }
 
   // A side with a sure win still has one after any of these moves, whoever plays the deer.
   claim every computer: Player? {
     if is_sure_win(game, game.turn, computer) {
-      every move in result { is_sure_win(game.after(move), game.turn, computer) }
+      every move in result.moves { is_sure_win(game.after(move), game.turn, computer) }
     }
+  }
+
+  // When the deer is named a move, she's warned exactly if she has no sure win.
+  claim result.has_warning
+    == (game.turn == :deer and not result.moves.is_empty() and not deer_wins(game, :careful))
+
+  // So she can trust any move that comes with no warning.
+  claim if game.turn == :deer and not result.has_warning {
+    every move in result.moves { deer_wins(game.after(move), :careful) }
   }
 
   if game.turn == :deer {
@@ -49,10 +63,11 @@ pub fn hinted_moves(game: Game) -> List<Move> uses nothing {
     }
 
     proof no_win_without_hope(game, :careful)
-    if not winning.is_empty() { return winning }
+    if not winning.is_empty() { return Advice { moves: winning, has_warning: false } }
   }
 
-  if hint(game) is some(move) { [move] } else { [] }
+  move = hint(game) else return Advice { moves: [], has_warning: false }
+  Advice { moves: [move], has_warning: game.turn == :deer }
 }
 
 // Picks a single move, which is all that the computer and the ending need.

@@ -43,9 +43,9 @@ test "her hint names each move that retry calls a sure win, or else just one" (s
     })
 
     if game.turn == :deer and not winning.is_empty() {
-      expect hinted_moves(game) == winning
+      expect advice_for(game).moves == winning
     } else {
-      expect hinted_moves(game).size <= 1 and hinted_moves(game).first() == hint(game)
+      expect advice_for(game).moves.size <= 1 and advice_for(game).moves.first() == hint(game)
     }
   }
 }
@@ -53,13 +53,13 @@ test "her hint names each move that retry calls a sure win, or else just one" (s
 test "a hop that leaves no route isn't named, even if she'd have a sure win after it" {
   game = deal(:creek, 7, :deer).after(hop("B")).after(shift("G", :right))
   expect game.after(hop("D")).routes().is_empty() and retry_finds_a_sure_win(game.after(hop("D")))
-  expect hinted_moves(game) == [hop("A"), order("G")]
+  expect advice_for(game).moves == [hop("A"), order("G")]
 }
 
 test "a move that only wins for a bold deer isn't named" {
   game = game_on("...G .EF. ABCD", [hop("D"), shift("G", :down)])
   expect deer_can_force_win(game, :bold) and not is_winning(game, order("G"), :bold)
-  expect hinted_moves(game) == [order("G")]
+  expect advice_for(game).moves == [order("G")]
 }
 
 test "whoever can force a win gets it by hints, against careful play" (

@@ -620,11 +620,13 @@ test "a game ends as if only its standing moves had been played" (number: u8, se
   })
 }
 
-// Returns the line that answers each `hint`.
+const warning = "That isn't a sure win. Type retry to go back to one."
+
+// Returns the lines that answer each `hint`.
 fn hints_given(arguments: Str, lines: Str) -> List<Text> {
   printed = transcript(arguments, lines)
   printed.lines()
-    .filter(line => line.starts_with("Hint: ") or line.contains("no order can"))
+    .filter(line => line.starts_with("Hint: ") or line == warning or line.contains("no order can"))
     .map(line => "{line}")
 }
 
@@ -678,7 +680,7 @@ test "with two orders in hand, her hint names each one that wins" with scenarios
 test "with no winning move, her hint names one move or says that no route is left" with scenarios {
   with_machine(() => {
     expect hints_given("--play both --width creek --number 19", "hint,b,wait,hint,retry,hint,quit")
-      == ["Hint: hop A", "Hint: hop A", "Hint: hop A"]
+      == ["Hint: hop A", "Hint: hop A", warning, "Hint: hop A"]
     expect hints_given("--play both --width creek --number 4", "hint,b,wait,hint,quit")
       == ["Hint: hop C", "No complete route is left, and no order can bring one back."]
   })
@@ -693,7 +695,7 @@ test "asking for a hint changes nothing, and asking again gives the same answer"
   loop {
     game = replay(start, typed)
     typed.push(rng.choice(game.moves()) else break)
-    answers.push("{story.advise(hinted_moves(game))}\n{story.prompt(game)}\n".repeat(2))
+    answers.push("{story.advise(advice_for(game))}\n{story.prompt(game)}\n".repeat(2))
   }
 
   with_machine(() => {
@@ -710,7 +712,21 @@ test "asking for a hint changes nothing, and asking again gives the same answer"
   })
 }
 
-const warning = "That isn't a sure win. Type retry to go back to one."
+test "the warning follows a hop too, but never the crocodiles' hint or the lack of one"
+    with scenarios {
+  with_machine(() => {
+    lines = "hint,hop B,wait,hint,hop C,hint,wait,hint,retry,hint,hop A,hint,quit"
+    expect hints_given("--play both --width creek --number 9", lines) == [
+      "Hint: hop A or hop C",
+      "Hint: hop A",
+      warning,
+      "Hint: wait",
+      "No complete route is left, and no order can bring one back.",
+      "Hint: hop A or hop C",
+      "Hint: shift C right",
+    ]
+  })
+}
 
 test "where only a hop that leaves no route would win, her hint says that it's no sure win"
     with scenarios {

@@ -1,6 +1,7 @@
 // The words of the game: its rules, what each move looks like, and why one is refused.
 import ./duel { Retry }
 import ./game { Game, Move, Player, Refusal }
+import ./hints { Advice }
 import ./notation { letter, letters, spell }
 import ./routes { Route }
 
@@ -33,6 +34,8 @@ const malay_numbers: List<Text> = [
   "Satu", "Dua", "Tiga", "Empat", "Lima", "Enam", "Tujuh", "Lapan", "Sembilan", "Sepuluh",
   "Sebelas", "Dua belas",
 ]
+
+const warning = "That isn't a sure win. Type retry to go back to one."
 
 const routes_listed = 5
 
@@ -90,10 +93,12 @@ pub table explain(refusal: Refusal) -> Str {
   :no_room           => "There's no open water for it there."
 }
 
-pub fn advise(moves: [Move]) -> Text {
+pub fn advise(advice: Advice) -> Text {
+  moves = advice.moves
   last = moves.last() else return "No complete route is left, and no order can bring one back."
   others = moves[..moves.size - 1].map(move => spell(move)).join(", ")
-  if others.is_empty() { "Hint: {spell(last)}" } else { "Hint: {others} or {spell(last)}" }
+  line = if others.is_empty() { "Hint: {spell(last)}" } else { "Hint: {others} or {spell(last)}" }
+  if advice.has_warning { "{line}\n{warning}" } else { line }
 }
 
 pub fn tell_undo(taken_back: Move?) -> Text {

@@ -81,19 +81,21 @@ test "she counts aloud from one to twelve" {
   }
 }
 
+fn plain_hint(moves: [Move]) -> Text { advise(Advice { moves, has_warning: false }) }
+
 test "a shift and a hint name the crocodile and the way" {
   way = each(Direction.all)
   expect narrate(game_on(bend), shift("E", way)) == "Splash! Crocodile E shifts {way.name}."
-  expect advise([shift("E", way)]) == "Hint: shift E {way.name}"
+  expect plain_hint([shift("E", way)]) == "Hint: shift E {way.name}"
 }
 
 test "a hint has \"or\" before its last move, and commas between the others" {
-  expect advise([:hop_ashore]) == "Hint: bank"
-  expect advise([hop("A"), hop("B")]) == "Hint: hop A or hop B"
-  expect advise([hop("F"), order("E"), order("I")]) == "Hint: hop F, order E or order I"
-  expect advise([hop("A"), hop("B"), hop("C"), order("D")])
+  expect plain_hint([:hop_ashore]) == "Hint: bank"
+  expect plain_hint([hop("A"), hop("B")]) == "Hint: hop A or hop B"
+  expect plain_hint([hop("F"), order("E"), order("I")]) == "Hint: hop F, order E or order I"
+  expect plain_hint([hop("A"), hop("B"), hop("C"), order("D")])
     == "Hint: hop A, hop B, hop C or order D"
-  expect advise([]) == "No complete route is left, and no order can bring one back."
+  expect plain_hint([]) == "No complete route is left, and no order can bring one back."
 }
 
 test explain {
