@@ -787,3 +787,40 @@ test "the warning follows just those hints that name the deer a move with no sur
     }
   })
 }
+
+test "with no sure win, her hint names the order that brings a route back by itself"
+    with scenarios {
+  with_machine(() => {
+    lines = "c,e up,h,f up,hint,order f,routes,hint,undo,quit"
+    printed = outline("--play both --width flood --number 164", lines)
+    expect printed.contains("order E, order F\nHint: order F\n{warning}\n")
+    expect printed.contains("\n4 complete routes survive:\n")
+    expect printed.contains("hop K, order E\nHint: hop D\n{warning}\n")
+    expect printed.contains("a way back, beginning with \"order F\".\n")
+  })
+}
+
+test "of two winning orders, her hint names both, and the ending the one that's enough"
+    with scenarios {
+  with_machine(() => {
+    printed = outline("--play both --width flood --number 19", "d,i up,c,k up,hint,quit")
+    expect printed.contains("Hint: order I or order K\nDeer's move:")
+    expect printed.contains("a way back, beginning with \"order K\".\n")
+  })
+}
+
+// D, E and J all win. D brings back no route, E two and J four.
+test "of two orders that are enough, the ending names the first" with scenarios {
+  with_machine(() => {
+    expect outline("--play both --width flood --number 33", "a,d right,b,e down,c,j left,quit")
+      .contains("a way back, beginning with \"order E\".\n")
+  })
+}
+
+test "if no order is enough by itself, her hint names the first that leads back" with scenarios {
+  with_machine(() => {
+    lines = "d,i down,c,e up,f,wait,hint,order e,hint,order i,hint,quit"
+    expect hints_given("--play both --width flood --number 5", lines)
+      == ["Hint: order E", warning, "Hint: order I", warning, "Hint: hop A", warning]
+  })
+}
