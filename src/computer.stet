@@ -3,7 +3,7 @@ import random
 import ./game { Game, Move }
 import ./hints { hint }
 import ./lookahead { Style, careful_moves, has_hope, no_win_without_hope, routes_need_no_order }
-import ./rules { deer_wins, is_careful, is_hopeful, is_legal }
+import ./rules { deer_wins, is_careful, is_hopeful, is_legal, wastes_an_order }
 
 // A sly computer takes its own hints. A gentle one doesn't look ahead.
 pub type Temper = sly | gentle
@@ -24,6 +24,8 @@ pub fn choose_move(game: Game, temper: Temper, edit rng: random.Rng) -> Move {
   claim if temper == :sly and deer_wins(game, :careful) == (game.turn == :deer) {
     deer_wins(game.after(result), :careful) == deer_wins(game, :careful)
   }
+
+  claim if temper == :sly { not wastes_an_order(game, result) }
 
   choice = match temper {
     :sly => bluff(game, edit rng) else hint(game)

@@ -1,5 +1,8 @@
 import random
+import ./computer { choose_move }
 import ./game { Move }
+import ./hints { advice_for }
+import ./lookahead { deer_can_force_win }
 import ./sketches { game_on, hop, order, random_game, shift }
 
 fn played(moves: [Move]) -> History {
@@ -129,4 +132,36 @@ fn check_ways_back(history: History, offered: Move?) {
 
 test "wherever a game stops, the ending names the way back that a hint would have offered" {
   check_ways_back(History.new(game_on(each(".DE .C. AB.", "DEF .BC A.."))), none)
+}
+
+// The order to name when no route survives, chosen by README.md's three steps.
+fn order_to_name(game: Game) -> Move? {
+  orders = game.moves().filter(move => move is :order(_))
+  var good = orders.filter(move => deer_can_force_win(game.after(move), :careful))
+  if good.is_empty() { good = orders.filter(move => has_hope(game.after(move))) }
+  enough = good.filter(move => game.after(move).has_route())
+  if enough.is_empty() { good.first() } else { enough.first() }
+}
+
+// Plays every game from here, as far as the first turn that offers a way back.
+fn check_orders_named(history: History, edit rng: random.Rng) {
+  game = history.now()
+  if not game.has_route() and order_to_name(game) is some(move) {
+    expect look_back(history).ends_with("a way back, beginning with \"{spell(move)}\".")
+    expect choose_move(game, :sly, edit rng) == move
+    expect deer_can_force_win(game, :careful) or advice_for(game).moves == [move]
+    return
+  }
+
+  for move in game.moves() {
+    var next = copy history
+    next.play(move)
+    check_orders_named(next, edit rng)
+  }
+}
+
+test "with two orders, the ending, her hint and the sly deer all choose the right one" (seed: u16) {
+  var rng = random.new(seed)
+  start = Game.start(random_game(seed, 0).river, patience: 4, orders: 2) else panic("no route")
+  check_orders_named(History.new(start), edit rng)
 }

@@ -5,7 +5,7 @@ import ./lookahead {
 }
 import ./river { Crocodile }
 import ./routes { Route, survives }
-import ./rules { deer_wins, is_careful, is_hopeful, is_legal, is_sure_win }
+import ./rules { deer_wins, is_careful, is_hopeful, is_legal, is_sure_win, wastes_an_order }
 
 pub data Advice {
   moves: List<Move>,  // They're in the order of the prompt.
@@ -55,6 +55,8 @@ pub fn advice_for(game: Game) -> Advice uses nothing {
     every move in result.moves { deer_wins(game.after(move), :careful) }
   }
 
+  claim if result.moves is [move] { not wastes_an_order(game, move) }
+
   if game.turn == :deer {
     // She may have a sure win after a hop that leaves no route, but a hint never offers that hop.
     winning = careful_moves(game).filter(move => is_winning(game, move, :careful))
@@ -93,6 +95,8 @@ pub fn hint(game: Game) -> Move? {
   claim if result is some(move) and deer_wins(game, :careful) == (game.turn == :deer) {
     deer_wins(game.after(move), :careful) == deer_wins(game, :careful)
   }
+
+  claim if result is some(move) { not wastes_an_order(game, move) }
 
   moves = careful_moves(game)
   prove if game.turn == :crocodiles and not game.has_crossed { moves.has(:wait) }

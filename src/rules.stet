@@ -111,6 +111,17 @@ pub spec fn deer_wins(game: Game, style: Style) -> Bool {
   }
 }
 
+// No route survives, and this move brings none back, though an order that's as good for winning
+// would do so by itself.
+pub spec fn wastes_an_order(game: Game, move: Move) -> Bool {
+  not has_a_route(game) and not has_a_route(game.after(move)) and any other: Move {
+    other is :order(_)
+      and is_legal(game, other)
+      and has_a_route(game.after(other))
+      and (deer_wins(game.after(other), :careful) or not deer_wins(game.after(move), :careful))
+  }
+}
+
 // A person types each move of their side, unless all that they could do is wait.
 pub spec fn is_typed(game: Game, computer: Player?) -> Bool {
   game.turn != computer and any move: Move { move is not :wait and is_legal(game, move) }
