@@ -36,6 +36,8 @@ These are about the moves that stand, and not those that `undo` or `retry` has t
 13. When the deer has a sure win, she still has one after any of the moves that her hint names.
 14. Asking for a hint changes nothing in the game, and asking again gives the same answer.
 15. When the deer's hint names a move, the warning follows exactly when she has no sure win.
+16. When no route survives and just one order is named, it brings a route back by itself if any
+    order that's as good for winning does.
 
 ## Other rules that a player would notice
 - A river is dealt so that the person's side can force a win, but couldn't with one order (or one
@@ -55,7 +57,9 @@ These are about the moves that stand, and not those that `undo` or `retry` has t
   commas between the others.
 - When only an order can bring a route back, the hint offers no hop.
 - If orders could have brought a route back on any turn after the last was lost, the ending names
-  the first that she could have given.
+  one that she could have given on the first such turn.
+- The gentle computer's deer only gives an order when no route survives, and then picks at random
+  among those that lead back to one. So she may spend two where one would do.
 - If the crocodiles have no shift to make, their turn passes without a word.
 - A refused or misunderstood line doesn't cost the turn. An empty line draws the river again.
 - During a game, `quit` or the end of input calls it off with no winner, and still shows the ending.

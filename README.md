@@ -52,6 +52,12 @@ A hint never names or tells of a hop that leaves no complete route, even if a la
 still win. Where such a hop is her only win, she gets the same warning, and `retry` goes back as
 usual. The crocodiles' hint names one move, and never has the warning.
 
+When no route survives, a hint with the warning, the ending's way back and the sly computer's deer
+all choose an order like this:
+1. Take the orders after which she has a sure win, or failing that, those that lead back to a route.
+2. If any of those brings a route back by itself, keep only the ones that do.
+3. Choose the first of them, in the prompt's order.
+
 ## Second chances
 Take as many as you like. The ending counts them, and otherwise only tells of the moves that stand.
 - **`undo`** takes back the latest move that was typed, whoever typed it, and everything since,
@@ -95,6 +101,8 @@ bold hop would win, `retry` finds no sure win, and her hint has the warning.
   except for bold hops. Every other hint names one move at most.
 - A hint has the warning exactly when it names the deer a move and she has no sure win. Printing
   that line is only tested.
+- When no route survives and a hint names just one order, it brings a route back by itself if any
+  order that's as good for winning does. So does the order that the sly computer's deer gives.
 - If the crocodiles can force a win against any deer, they still can after following a hint. If they
   can only force one against a careful deer, a hint keeps that win.
 - The sly computer (the default) keeps those wins too, and as the deer it keeps a sure win.
@@ -119,11 +127,12 @@ one order (or one patience) fewer. Each move is checked against the rules before
 - That dealing finishes, with the right number of crocodiles. A flood can take a few seconds.
 - That a number deals the river that it did in earlier versions, on ten sample rivers.
 - That the person's side is the favored one, and that a whole game of hints beats the computer.
-- Which move a hint or the computer picks, beyond what's proved above. When the deer has no sure
-  win, her hint isn't always her best move, and may spend an order that she doesn't need.
+- Which move a hint or the computer picks, beyond what's proved above, such as the first of two
+  equally good orders. When the deer has no sure win, her hint isn't always her best move.
 - That a hint names each move once, in the prompt's order.
 - That asking for a hint changes nothing in the game, and asking again gives the same answer.
-- Which reason is given for a refused move, and which way back the ending names.
+- Which reason is given for a refused move.
+- That the ending's way back is for the first turn that offered one, and is chosen as above.
 - Which side `retry` is for, when the "Game over" prompt comes, and that play resumes after it.
 - That the printed ending is the one that the standing moves alone would give.
 - That the options on the last line give the same river, side and kind of opponent.

@@ -126,14 +126,23 @@ fn best_for_deer(game: Game, moves: [Move]) -> Move? {
     deer_wins(game.after(move), :careful)
   }
 
+  claim if result is some(move) { not wastes_an_order(game, move) }
+
   prove every move in moves {
     if deer_wins(game.after(move), :careful) { is_hopeful(game.after(move)) }
   } by {
     if move is not :hop(_) { no_win_without_hope(game.after(move), :careful) }
   }
 
-  moves.first_where(move => is_winning(game, move, :careful))
-    else moves.first_where(move => has_hope(game.after(move)))
+  if game.has_route() {
+    return moves.first_where(move => is_winning(game, move, :careful))
+      else moves.first_where(move => has_hope(game.after(move)))
+  }
+
+  // These moves are all orders. Of the best, she prefers one that brings a route back by itself.
+  var best = moves.filter(move => is_winning(game, move, :careful))
+  if best.is_empty() { best = moves.filter(move => has_hope(game.after(move))) }
+  best.first_where(move => game.after(move).has_route()) else best.first()
 }
 
 fn best_for_crocodiles(game: Game, moves: [Move]) -> Move? {
