@@ -824,3 +824,14 @@ test "if no order is enough by itself, her hint names the first that leads back"
       == ["Hint: order E", warning, "Hint: order I", warning, "Hint: hop A", warning]
   })
 }
+
+test "a count of over a thousand routes is in plain digits wherever it's given" with scenarios {
+  set_time_limit(120s)
+  with_machine(() => {
+    printed = transcript("--play both --width flood --number 516", "routes,quit")
+    expect printed.contains("This is flood 516, with 1559 complete routes.\n")
+    expect printed.contains("\n  start         1559 =")
+    expect printed.count("\n1559 complete routes survive:\n") == 2
+    expect printed.count("\n  and 1554 more\n") == 2
+  })
+}
