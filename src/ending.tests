@@ -165,3 +165,19 @@ test "with two orders, the ending, her hint and the sly deer all choose the righ
   start = Game.start(random_game(seed, 0).river, patience: 4, orders: 2) else panic("no route")
   check_orders_named(History.new(start), edit rng)
 }
+
+// These rivers are so crowded that they begin with over a thousand routes.
+test "every count of routes is in plain digits, however large" (seed: u16) {
+  var history = History.new(game_on(each("IJKL EFGH ABCD", "JKL GHI DEF ABC")))
+  var rng = random.new(seed)
+  for _ in 0..seed % 4 { history.play(rng.choice(history.now().moves()) else break) }
+
+  text = look_back(history)
+  expect history.positions[0].routes().size >= 1000
+  for at in 1..text.size - 1 {
+    expect not (text[at - 1].is_digit() and text[at] == ',' and text[at + 1].is_digit())
+  }
+
+  count = history.now().routes().size
+  if count > 0 { expect text.contains("\n\n{count} complete route") }
+}
