@@ -50,6 +50,7 @@ These are about the moves that stand, and not those that `undo` or `retry` has t
 - A starting river has at least four complete routes. Numbers go from 0 to 4294967295, and two
   numbers may give the same river.
 - After the start, the count of routes is only shown when someone asks, and in the ending.
+- Every count is written in plain digits, with no comma.
 - She may give several orders in one turn, and she hasn't lost while she can give one.
 - The deer's hint names every move after which she'd have a sure win, apart from the hops that
   rule 4 forbids. If there's none, it names one move that keeps a route or leads back to one.

@@ -121,7 +121,8 @@ pub fn list_routes(game: Game) -> Text {
     return "No complete route survives as the crocodiles lie now."
   }
 
-  var text = routes.size.with_noun("complete route survives:", "complete routes survive:")
+  words = if routes.size == 1 { "route survives" } else { "routes survive" }
+  var text = "{routes.size} complete {words}:"
   for route in routes.first_items(routes_listed) { text.add("\n  {rest_of(route, game)}") }
   if routes.size > routes_listed { text.add("\n  and {routes.size - routes_listed} more") }
   text
