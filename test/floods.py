@@ -72,7 +72,9 @@ def play(side, number, opponent, is_careless=False):
         shown = say("routes").split()[0].replace("No", "0")
         assert int(shown) == count_routes(deer, left, top_row), printed
 
-        moves = re.split(", | or ", re.match(r"Hint: (.*)", say("hint"))[1])
+        # The side has a sure win, so there's no warning between the hint and the next prompt.
+        hint, _prompt = say("hint").splitlines()
+        moves = re.split(", | or ", re.match(r"Hint: (.*)", hint)[1])
         assert side == "deer" or len(moves) == 1, moves
         for move in moves:
             if move.startswith("hop "):
@@ -91,6 +93,9 @@ for number in [0, 1, 2, 3, 9999, 4294967295]:
     for opponent in [[], ["--computer", "gentle"]]:
         play("deer", number, opponent)
         play("crocodiles", number, opponent)
+
+# This one begins with over a thousand routes.
+play("deer", 516, [])
 
 for number in [0, 4294967295]:
     play("deer", number, [], is_careless=True)
