@@ -1,16 +1,5 @@
 # Notes
 
-## Open questions
-SPEC.md is a short brief, so these were decided here.
-- **Which crocodile may shift?** Only one that's uncounted, hasn't shifted before, and is out of
-  the deer's reach. If they could also dodge from under her feet, she'd lose most rivers however
-  well she played.
-- **What is "back into line"?** Back to the spot where that crocodile began, if it's free.
-- **Which routes "survive"?** Those on the river as it lies now. An order or a shift can bring
-  routes back, so "where the last one was lost" is the latest move that took them from some to none.
-- **Does the game stop when no route is left?** No. It goes on until she can't move, so that the
-  ending has something to reveal.
-
 ## Rules that must always hold
 These are about the moves that stand, and not those that `undo` or `retry` has taken back.
 1. No crocodile is counted twice.
@@ -28,51 +17,56 @@ These are about the moves that stand, and not those that `undo` or `retry` has t
 8. The computer's deer is careful. While a route survives or her orders can bring one back, she
    never hops where no route is left, even if she could win by giving her order later.
 9. A number deals the same river in every version, for a given width and side.
-10. After going back, the game is exactly as it was on that turn: the river, the count, her orders,
-    their patience and who may still shift.
-11. After `retry` goes back, that side wins by following its hints, whatever its opponent plays.
-12. A game's ending is the same as if only its standing moves had been played, apart from the line
-    of second chances.
-13. When the deer has a sure win, she still has one after any of the moves that her hint names.
-14. Asking for a hint changes nothing in the game, and asking again gives the same answer.
-15. When the deer's hint names a move, the warning follows exactly when she has no sure win.
-16. When no route survives and just one order is named, it brings a route back by itself if any
+10. Going back leaves no trace but the line of second chances. The game is exactly as it was on that
+    turn (the river, the count, her orders, their patience and who may still shift), and its ending
+    is the same as if only its standing moves had been played.
+11. A side with a sure win still has one after any move that its hint names. So after `retry` goes
+    back, that side wins by following its hints, whatever its opponent plays.
+12. Asking for a hint changes nothing in the game, and asking again gives the same answer.
+13. When the deer's hint names a move, the warning follows exactly when she has no sure win.
+14. When no route survives and just one order is named, it brings a route back by itself if any
     order that's as good for winning does.
 
 ## Other rules that a player would notice
-- A river is dealt so that the person's side can force a win, but couldn't with one order (or one
-  patience) fewer. With two people, that side is the deer. So a number gives the crocodiles' player
-  a different river.
-- Dealing supposes a careful deer, who only makes hops that leave a route, as her hints and the
-  computer's deer do.
-- The crocodiles' hints, and a sly computer's crocodiles, choose a win against any deer if there is
-  one, and otherwise one against a careful deer.
-- A starting river has at least four complete routes. Numbers go from 0 to 4294967295, and two
-  numbers may give the same river.
+**Dealing**
+- With two people, the river favors the deer. So a number gives a different river to a person who
+  plays the crocodiles against the computer.
+- Numbers go from 0 to 4294967295, and two numbers may give the same river.
+
+**Turns**
+- A crocodile's place in line is the spot where it began.
+- The routes that survive are those on the river as it lies now, so an order or a shift can bring
+  some back.
+- The game goes on when no route is left, until she can't move.
+- She may give several orders in one turn, and she hasn't lost while she can give one.
+- If the crocodiles have no shift to make, their turn passes without a word.
+- A refused or misunderstood line doesn't cost the turn. An empty line draws the river again.
 - After the start, the count of routes is only shown when someone asks, and in the ending.
 - Every count is written in plain digits, with no comma.
-- She may give several orders in one turn, and she hasn't lost while she can give one.
-- The deer's hint names every move after which she'd have a sure win, apart from the hops that
-  rule 4 forbids. If there's none, it names one move that keeps a route or leads back to one.
+
+**Hints and the computer**
 - A hint's moves go on one line, spelled and ordered as in the prompt, with "or" before the last and
   commas between the others.
 - When only an order can bring a route back, the hint offers no hop.
-- If orders could have brought a route back on any turn after the last was lost, the ending names
-  one that she could have given on the first such turn.
 - The gentle computer's deer only gives an order when no route survives, and then picks at random
   among those that lead back to one. So she may spend two where one would do.
-- If the crocodiles have no shift to make, their turn passes without a word.
-- A refused or misunderstood line doesn't cost the turn. An empty line draws the river again.
-- During a game, `quit` or the end of input calls it off with no winner, and still shows the ending.
-  At the "Game over" prompt, they only print the last line, and no second ending.
-- At that prompt, `look`, an empty line and `help` work as usual. Any other line that it doesn't
-  offer, even `hint` or `routes`, gets "The game is over."
+
+**Second chances**
 - For `retry`, an order and the hop after it are two turns. If her order kept a sure win and her hop
   lost it, she goes back to before the hop.
 - After going back, the river is drawn and the move is asked for. The computer needn't answer as it
   did before. If `undo` or `retry` takes nothing back, it says why, and the same prompt follows.
+- At the "Game over" prompt, `look`, an empty line and `help` work as usual. Any other line that it
+  doesn't offer, even `hint` or `routes`, gets "The game is over."
 - "Second chances" comes directly under the verdict, and is left out if there were none. It counts
   each command that took something back, however far it went, and goes on from ending to ending.
+
+**The ending, and leaving**
+- The last route was lost on the latest move that took the routes from some to none.
+- If orders could have brought a route back on any turn after that, the ending names one that she
+  could have given on the first such turn.
+- During a game, `quit` or the end of input calls it off with no winner, and still shows the ending.
+  At the "Game over" prompt, they only print the last line, and no second ending.
 - However a game ends, its last line gives `--play`, `--width` and `--number`, in that order, typed
   or not. It adds `--computer gentle` after a game against the gentle computer, and nothing after
   one against the sly computer or between two people.
