@@ -1,11 +1,11 @@
 // The computer's moves, when it takes a side.
 import random
 import ./game { Game, Move }
-import ./hints { hint }
 import ./lookahead { Style, careful_moves, has_hope, no_win_without_hope, routes_need_no_order }
 import ./rules { deer_wins, is_careful, is_hopeful, is_legal, wastes_an_order }
+import ./strategy { best_move }
 
-// A sly computer takes its own hints. A gentle one doesn't look ahead.
+// A sly computer plays `best_move`, unless it can afford to bluff. A gentle one doesn't look ahead.
 pub type Temper = sly | gentle
 
 pub fn choose_move(game: Game, temper: Temper, edit rng: random.Rng) -> Move {
@@ -28,7 +28,7 @@ pub fn choose_move(game: Game, temper: Temper, edit rng: random.Rng) -> Move {
   claim if temper == :sly { not wastes_an_order(game, result) }
 
   choice = match temper {
-    :sly => bluff(game, edit rng) else hint(game)
+    :sly => bluff(game, edit rng) else best_move(game)
     :gentle => gentle_move(game, edit rng)
   }
 

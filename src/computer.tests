@@ -1,5 +1,6 @@
 import ./deal { Width, deal }
 import ./game { Player }
+import ./hints { hint_for }
 import ./sketches { game_on, hop, order, random_game, shift }
 
 test "the computer always has an allowed move" (seed: u16, temper: Temper) {
@@ -11,20 +12,23 @@ test "the computer always has an allowed move" (seed: u16, temper: Temper) {
   }
 }
 
-test "whoever is the favorite beats the computer by following hints" (
+test "whoever is the favorite beats the computer by following hints, or by best moves" (
   number: u16,
   favorite: Player,
   temper: Temper,
 ) {
+  follows_hints = each(true, false)
   var game = deal(:creek, number, favorite), rng = random.new(number)
   while game.winner() is none {
-    game.play(
-      if game.turn == favorite {
-        hint(game) else panic("the favorite always has a hint")
-      } else {
-        choose_move(game, temper, edit rng)
-      }
-    )
+    move = if game.turn != favorite {
+      choose_move(game, temper, edit rng)
+    } else if follows_hints {
+      rng.choice(hint_for(game).moves) else panic("the favorite always has a hint")
+    } else {
+      best_move(game) else panic("the favorite always has a best move")
+    }
+
+    game.play(move)
   }
 
   expect game.winner() == favorite

@@ -2,7 +2,7 @@
 part proofs/duel
 
 import ./game { Game, Move, Player }
-import ./hints { advice_for }
+import ./hints { hint_for }
 import ./history { History }
 import ./lookahead { boldness_loses_nothing, deer_can_force_win, no_win_without_hope }
 import ./rules { is_careful, is_hopeful, is_legal, is_sure_win, is_typed, moves_left }

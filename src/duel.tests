@@ -1,7 +1,7 @@
 import random
 import ./computer { Temper, choose_move }
 import ./deal { deal }
-import ./hints { advice_for }
+import ./hints { hint_for }
 import ./sketches { game_on, hop, order, shift }
 
 const bend = ".DE .C. AB."
@@ -71,7 +71,7 @@ fn play_out(edit duel: Duel, hinted: Player?, temper: Temper, edit rng: random.R
   while duel.now().winner() is none {
     game = duel.now()
     move = if game.turn == hinted {
-      rng.choice(advice_for(game).moves) else panic("a side with a sure win has a hint")
+      rng.choice(hint_for(game).moves) else panic("a side with a sure win has a hint")
     } else if game.turn == duel.computer {
       choose_move(game, temper, edit rng)
     } else {

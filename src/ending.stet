@@ -1,11 +1,11 @@
 // Looks back over a game: how many routes survived each move, and where the last one was lost.
 import ./game { Game }
 import ./history { History }
-import ./hints { hint }
 import ./lookahead { has_hope }
 import ./notation { spell }
 import ./picture
 import ./story
+import ./strategy { best_move }
 
 const longest_bar = 30
 
@@ -60,6 +60,6 @@ fn describe_loss(history: History, index: Size) -> Text {
 // She can only give orders on her turn, so the way back may not open until a later position.
 fn missed_rescue(later: [Game]) -> Text {
   chance = later.first_where(position => has_hope(position)) else return ""
-  rescue = hint(chance) else panic("a deer with hope has a hint")
+  rescue = best_move(chance) else panic("a deer with hope has a best move")
   "\nEven after that, there was a way back, beginning with \"{spell(rescue)}\"."
 }

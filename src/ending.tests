@@ -1,7 +1,7 @@
 import random
 import ./computer { choose_move }
 import ./game { Move }
-import ./hints { advice_for }
+import ./hints { hint_for }
 import ./lookahead { deer_can_force_win }
 import ./sketches { game_on, hop, order, random_game, shift }
 
@@ -110,11 +110,11 @@ test "the chart has each move's count, and marks the last fall to none" (seed: u
   }
 }
 
-// Plays every game from here. `offered` is her first hint since she last had a route.
+// Plays every game from here. `offered` is her first best move since she last had a route.
 fn check_ways_back(history: History, offered: Move?) {
   game = history.now()
-  advice = if game.turn == :deer { hint(game) } else { none }
-  way_back = if game.has_route() { none } else { offered else advice }
+  best = if game.turn == :deer { best_move(game) } else { none }
+  way_back = if game.has_route() { none } else { offered else best }
 
   text = look_back(history)
   if way_back is some(move) {
@@ -130,7 +130,7 @@ fn check_ways_back(history: History, offered: Move?) {
   }
 }
 
-test "wherever a game stops, the ending names the way back that a hint would have offered" {
+test "wherever a game stops, the ending names her first best move since the last route" {
   check_ways_back(History.new(game_on(each(".DE .C. AB.", "DEF .BC A.."))), none)
 }
 
@@ -149,7 +149,7 @@ fn check_orders_named(history: History, edit rng: random.Rng) {
   if not game.has_route() and order_to_name(game) is some(move) {
     expect look_back(history).ends_with("a way back, beginning with \"{spell(move)}\".")
     expect choose_move(game, :sly, edit rng) == move
-    expect deer_can_force_win(game, :careful) or advice_for(game).moves == [move]
+    expect deer_can_force_win(game, :careful) or hint_for(game).moves == [move]
     return
   }
 

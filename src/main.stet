@@ -7,7 +7,7 @@ import ./deal { Width, deal }
 import ./duel { Duel, is_silent_turn }
 import ./ending
 import ./game { Game, Move, Player }
-import ./hints { advice_for }
+import ./hints { hint_for }
 import ./notation { parse_command }
 import ./picture
 import ./story
@@ -84,7 +84,7 @@ fn ask_for_move(edit input: io.Reader, edit duel: Duel) -> Move? {
         refusal = game.refusal(move) else return move
         Console.print(story.explain(refusal))
       }
-      some(:hint) => Console.print(story.advise(advice_for(game)))
+      some(:hint) => Console.print(story.tell_hint(hint_for(game)))
       some(:routes) => Console.print(story.list_routes(game))
       some(:look) => show(game)
       some(:help) => show_rules()

@@ -695,7 +695,7 @@ test "asking for a hint changes nothing, and asking again gives the same answer"
   loop {
     game = replay(start, typed)
     typed.push(rng.choice(game.moves()) else break)
-    answers.push("{story.advise(advice_for(game))}\n{story.prompt(game)}\n".repeat(2))
+    answers.push("{story.tell_hint(hint_for(game))}\n{story.prompt(game)}\n".repeat(2))
   }
 
   with_machine(() => {

@@ -1,7 +1,7 @@
 // The words of the game: its rules, what each move looks like, and why one is refused.
 import ./duel { Retry }
 import ./game { Game, Move, Player, Refusal }
-import ./hints { Advice }
+import ./hints { Hint }
 import ./notation { letter, letters, spell }
 import ./routes { Route }
 
@@ -93,12 +93,12 @@ pub table explain(refusal: Refusal) -> Str {
   :no_room           => "There's no open water for it there."
 }
 
-pub fn advise(advice: Advice) -> Text {
-  moves = advice.moves
+pub fn tell_hint(hint: Hint) -> Text {
+  moves = hint.moves
   last = moves.last() else return "No complete route is left, and no order can bring one back."
   others = moves[..moves.size - 1].map(move => spell(move)).join(", ")
   line = if others.is_empty() { "Hint: {spell(last)}" } else { "Hint: {others} or {spell(last)}" }
-  if advice.has_warning { "{line}\n{warning}" } else { line }
+  if hint.has_warning { "{line}\n{warning}" } else { line }
 }
 
 pub fn tell_undo(taken_back: Move?) -> Text {

@@ -81,7 +81,7 @@ test "she counts aloud from one to twelve" {
   }
 }
 
-fn plain_hint(moves: [Move]) -> Text { advise(Advice { moves, has_warning: false }) }
+fn plain_hint(moves: [Move]) -> Text { tell_hint(Hint { moves, has_warning: false }) }
 
 test "a shift and a hint name the crocodile and the way" {
   way = each(Direction.all)

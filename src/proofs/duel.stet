@@ -14,8 +14,8 @@ spec fn wins_by_hints(game: Game, side: Player, computer: Player?) -> Bool {
 
   if game.winner() is some(winner) { return winner == side }
   if game.turn == side {
-    if advice_for(game) returns advice {
-      not advice.moves.is_empty() and every move in advice.moves {
+    if hint_for(game) returns hint {
+      not hint.moves.is_empty() and every move in hint.moves {
         is_legal(game, move) and wins_by_hints(game.after(move), side, computer)
       }
     }
@@ -40,8 +40,8 @@ proof fn hints_keep_a_sure_win(game: Game, side: Player, computer: Player?) {
   }
 
   if game.turn == side {
-    if advice_for(game) returns advice {
-      prove every move in advice.moves {
+    if hint_for(game) returns hint {
+      prove every move in hint.moves {
         is_legal(game, move) and wins_by_hints(game.after(move), side, computer)
       } by {
         hints_keep_a_sure_win(game.after(move), side, computer)
