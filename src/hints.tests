@@ -1,6 +1,6 @@
 import ./deal { deal }
 import ./duel { Duel }
-import ./lookahead { deer_can_force_win }
+import ./lookahead { deer_can_force_win, is_winning }
 import ./sketches { game_on, hop, order, random_game, shift }
 
 fn retry_finds_a_sure_win(game: Game) -> Bool {

@@ -5,7 +5,7 @@ import ./lookahead {
   boldness_loses_nothing, careful_moves, has_hope, hope_lasts, is_winning, no_win_without_hope,
 }
 import ./routes { Route, survives }
-import ./rules { deer_wins, is_careful, is_hopeful, is_legal, wastes_an_order }
+import ./rules { deer_wins, has_a_route, is_careful, is_hopeful, is_legal, wastes_an_order }
 
 // Picks one move for whoever's turn it is.
 // Returns none if the game is over, or if no route is left and no order can bring one back.
@@ -35,51 +35,114 @@ pub fn best_move(game: Game) -> Move? {
   // With no route left, she doesn't spend two orders where one would do as well.
   claim if result is some(move) { not wastes_an_order(game, move) }
 
-  moves = careful_moves(game)
-  prove if game.turn == :crocodiles and not game.has_crossed { moves.has(:wait) }
-  prove if game.turn == :deer and not game.has_crossed {
-    is_hopeful(game) == any move in moves { is_hopeful(game.after(move)) }
-  } by {
-    hope_lasts(game)
-  }
-
-  if moves.is_empty() { return none }
+  if game.has_crossed { return none }
   match game.turn {
-    :deer => best_for_deer(game, moves)
-    :crocodiles => best_for_crocodiles(game, moves)
+    :deer => best_for_deer(game, careful_moves(game))
+    :crocodiles => best_for_crocodiles(game, game.moves())
   }
 }
 
-// She saves her orders if a hop will do. If she can't force a win, she keeps her hopes alive.
+// She keeps a sure win if she has one, and otherwise her hope.
 fn best_for_deer(game: Game, moves: [Move]) -> Move? {
-  proved require game.turn == :deer
+  proved require game.turn == :deer and not game.has_crossed
   proved require every move: Move { moves.has(move) == is_careful(game, move) }
+  claim (result is none) == not is_hopeful(game)
   claim if result is some(move) { moves.has(move) and is_hopeful(game.after(move)) }
-  claim if result is none {
-    every move in moves { not is_hopeful(game.after(move)) }
-  }
-
   claim if result is some(move) and deer_wins(game, :careful) {
     deer_wins(game.after(move), :careful)
   }
 
   claim if result is some(move) { not wastes_an_order(game, move) }
 
-  prove every move in moves {
-    if deer_wins(game.after(move), :careful) { is_hopeful(game.after(move)) }
-  } by {
-    if move is not :hop(_) { no_win_without_hope(game.after(move), :careful) }
+  proof no_win_without_hope(game, :careful)
+  preferred = by_preference(game, moves)
+  prove every move: Move {
+    if move is :order(_) and is_legal(game, move) { preferred.has(move) }
   }
 
-  if game.has_route() {
-    return moves.first_where(move => is_winning(game, move, :careful))
-      else moves.first_where(move => has_hope(game.after(move)))
+  winning_moves(game, preferred, only_first: true).first() else hopeful_move(game, moves)
+}
+
+// Returns those of her careful moves that keep a sure win, in the order given. Each takes a search,
+// so a caller that needs just one can ask for `only_first`.
+pub fn winning_moves(game: Game, moves: [Move], only_first: Bool = false) -> List<Move> {
+  proved require game.turn == :deer and not game.has_crossed
+  proved require every move: Move { moves.has(move) == is_careful(game, move) }
+  claim result.is_empty() == not deer_wins(game, :careful)
+  claim every move in result {
+    moves.has(move) and deer_wins(game.after(move), :careful) and is_hopeful(game.after(move))
   }
 
-  // These moves are all orders. Of the best, she prefers one that brings a route back by itself.
-  var best = moves.filter(move => is_winning(game, move, :careful))
-  if best.is_empty() { best = moves.filter(move => has_hope(game.after(move))) }
-  best.first_where(move => game.after(move).has_route()) else best.first()
+  // It passes over no winning move, up to where it stops.
+  claim if not only_first {
+    every move in moves { result.has(move) == deer_wins(game.after(move), :careful) }
+  }
+
+  claim if only_first {
+    result.first() == moves.first_where(move => deer_wins(game.after(move), :careful))
+  }
+
+  var winning = List<Move>()
+  for at, move in moves {
+    invariant every tried in moves[..at] {
+      if deer_wins(game.after(tried), :careful) { winning.has(tried) }
+    }
+
+    invariant every found in winning {
+      moves.has(found) and deer_wins(game.after(found), :careful) and is_hopeful(game.after(found))
+    }
+
+    invariant if only_first { winning.is_empty() }
+
+    if not is_winning(game, move, :careful) { continue }
+    prove is_hopeful(game.after(move)) by {
+      if move is not :hop(_) { no_win_without_hope(game.after(move), :careful) }
+    }
+
+    winning.push(move)
+    if only_first { break }
+  }
+
+  winning
+}
+
+// Picks the move for a deer with no sure win: one that keeps a route, or leads back to one.
+pub fn hopeful_move(game: Game, moves: [Move]) -> Move? {
+  proved require game.turn == :deer and not deer_wins(game, :careful)
+  proved require every move: Move { moves.has(move) == is_careful(game, move) }
+  claim (result is none) == not is_hopeful(game)
+  claim if result is some(move) { moves.has(move) and is_hopeful(game.after(move)) }
+  claim if result is some(move) { not wastes_an_order(game, move) }
+
+  proof hope_lasts(game)
+  preferred = by_preference(game, moves)
+  prove every move: Move {
+    if move is :order(_) and is_legal(game, move) { preferred.has(move) }
+  }
+
+  prove every move in preferred {
+    if has_a_route(game.after(move)) { is_hopeful(game.after(move)) }
+  }
+
+  preferred.first_where(move => has_hope(game.after(move)))
+}
+
+// While a route survives, she goes by the prompt, which lists hops first and so saves her orders.
+// With none left she only has orders, and prefers those that bring a route back by themselves.
+fn by_preference(game: Game, moves: [Move]) -> List<Move> {
+  proved require every move in moves { is_careful(game, move) }
+  claim every move: Move { result.has(move) == moves.has(move) }
+  claim if not has_a_route(game) {
+    every at, move in result {
+      if has_a_route(game.after(move)) {
+        every earlier in result[..at] { has_a_route(game.after(earlier)) }
+      }
+    }
+  }
+
+  if game.has_route() { return copy moves }
+  enough = moves.filter(move => game.after(move).has_route())
+  enough + moves.filter(move => not enough.has(move))
 }
 
 fn best_for_crocodiles(game: Game, moves: [Move]) -> Move? {
