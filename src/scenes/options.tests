@@ -1,6 +1,7 @@
 // Choosing a game by its options or at the first question, and choosing it again by the last line.
 import server/scenarios { run_command }
 import ../main { transcript, with_machine }
+import ../story
 
 // Returns the options that the last line gives for playing again.
 fn last_options(printed: Str) -> Str {
@@ -13,6 +14,7 @@ test "a wrong option is refused" with scenarios {
     expect run_command(
       each("--width ocean", "--number -1", "--number 4294967296", "extra")
     ).exit_code == 2
+    expect run_command("--width ocean").stderr.contains("--width")
   })
 }
 
@@ -22,6 +24,26 @@ test "asks for a side until it gets one, and the computer takes the other" with 
     expect printed.count("Which side") == 3
     expect printed.contains("Kancil hops onto") and not printed.contains("Deer's move")
     expect not transcript("", each("", "quit")).contains("This is")
+  })
+}
+
+test "the story and the rules come first, and leaving at the question prints no more"
+    with scenarios {
+  with_machine(() => {
+    question = "Which side will you play: deer, crocodiles, or both (two people)?"
+    expect transcript("--width creek", "quit,")
+      == "{story.opening}\n\n{story.rules}\n\n{question}\n"
+  })
+}
+
+test "once a side is chosen, the river is announced and the computer's deer begins" with scenarios {
+  with_machine(() => {
+    expect transcript("--width creek --number 4", ",tiger,Crocs,quit").contains("""
+      Which side will you play: deer, crocodiles, or both (two people)?
+      This is creek 4, with 6 complete routes.
+      With the right moves, the crocodiles can win it.
+      Kancil hops onto A. "Satu! That's 1."
+      """)
   })
 }
 

@@ -1,6 +1,6 @@
 // Playing a game: the moves, mistakes and questions, the computer's answers, and the ending.
 import server/scenarios
-import ../main { creek, transcript, with_machine }
+import ../main { creek, outline, transcript, with_machine }
 import ../story
 
 test "two people play, and the deer gets across" with scenarios {
@@ -19,6 +19,68 @@ test "the crocodiles win when she has no move" with scenarios {
     printed = transcript(creek, "b,wait,a,wait,d,wait,c,wait,f,g,e")
     expect printed.contains("THE CROCODILES WIN")
     expect printed.contains("The last route was lost here, when the deer chose \"hop G\"")
+  })
+}
+
+test "the game goes on with no route left, and counting them all isn't enough" with scenarios {
+  with_machine(() => {
+    printed = outline(creek, "b,wait,c,wait,f,wait,routes,g,wait,e,wait,d,a,routes,look,help")
+    expect printed.contains("""
+      Kancil hops onto A. "Tujuh! That's 7."
+      Counted: 7 of 7   Her orders: 1   Their patience: 2
+      THE CROCODILES WIN. Kancil has nowhere to hop, and must swim for it.
+      Complete routes after each move:
+        start           15 ===============
+        hop B            3 ===
+        hop C            0  <-- the last route was lost here
+        hop F            0
+        hop G            0
+        hop E            0
+        hop D            0
+        hop A            0
+      The last route was lost here, when the deer chose "hop C":
+      Until then, she could have gone: A D C E F G bank
+      Game over: undo, retry, quit
+      The game is over.
+      """)
+  })
+}
+
+test "she crosses a flood, though the crocodiles spend all of their patience" with scenarios {
+  set_time_limit(120s)
+  with_machine(() => {
+    shifts = "hop a,shift j right,hop b,shift k left,hop e,shift c up,hop d,shift l down"
+    crossing = "order j,order k,hop c,hop h,hop i,hop f,hop g,hop j,hop l,hop k,bank"
+    printed = outline("--play both --width flood --number 3", "{shifts},{crossing},quit")
+    expect printed.contains("order K, order L\nThere's no open water for it there.\n")
+    expect printed.ends_with("""
+      Kancil springs onto the far bank. "Thank you for the bridge!"
+      Counted: 12 of 12   Her orders: 1   Their patience: 0
+      THE DEER WINS. Every crocodile was counted, and there never was a feast.
+      Complete routes after each move:
+        start          288 ==============================
+        hop A          160 =================
+        shift J right   47 =====
+        hop B           14 ==
+        shift K left     6 =
+        hop E            2 =
+        shift C up       8 =
+        hop D            3 =
+        shift L down     0
+        order K          2 =
+        hop C            2 =
+        hop H            2 =
+        hop I            2 =
+        hop F            2 =
+        hop G            1 =
+        hop J            1 =
+        hop L            1 =
+        hop K            1 =
+        bank             1 =
+      Game over: undo, retry, quit
+      For the same river again: --play both --width flood --number 3
+
+      """)
   })
 }
 
@@ -49,6 +111,68 @@ test "a mistake is explained, and doesn't cost the turn" with scenarios {
       No crocodile here has that letter.
       Deer's move: hop A, hop B, hop C
       Kancil hops onto B. "Satu! That's 1."
+      """)
+  })
+}
+
+test "she's told why an order or a second hop on a back is refused" with scenarios {
+  with_machine(() => {
+    lines = "g,bank,wait,l,nonsense,order a,a,g left,a,order g,order g,quit"
+    expect outline(creek, lines).contains("""
+      That crocodile is in line already.
+      Deer's move: hop A, hop B, hop C
+      Kancil hops onto A. "Satu! That's 1."
+      Counted: 1 of 7   Her orders: 1   Their patience: 2
+      Crocodiles' move: wait, C right, E up, F down, G left
+      Splash! Crocodile G shifts left.
+      Counted: 1 of 7   Her orders: 1   Their patience: 1
+      Deer's move: hop B, hop D, order G
+      That crocodile has been counted already.
+      Deer's move: hop B, hop D, order G
+      "Back in line, by order of the king!" G slinks back to its place.
+      Counted: 1 of 7   Her orders: 0   Their patience: 1
+      Deer's move: hop B, hop D
+      She has no orders left.
+      """)
+  })
+}
+
+test "the crocodiles are told why a shift is refused" with scenarios {
+  with_machine(() => {
+    lines = "a,b,a up,d up,g up,e left,g left,b,g right,quit"
+    expect outline(creek, lines).contains("""
+      That's a move for the other side.
+      Crocodiles' move: wait, C right, E up, F down, G left
+      That crocodile has been counted already.
+      Crocodiles' move: wait, C right, E up, F down, G left
+      That crocodile is within her reach, and doesn't dare move.
+      Crocodiles' move: wait, C right, E up, F down, G left
+      There's no open water for it there.
+      Crocodiles' move: wait, C right, E up, F down, G left
+      There's no open water for it there.
+      Crocodiles' move: wait, C right, E up, F down, G left
+      Splash! Crocodile G shifts left.
+      Counted: 1 of 7   Her orders: 1   Their patience: 1
+      Deer's move: hop B, hop D, order G
+      Kancil hops onto B. "Dua! That's 2."
+      Counted: 2 of 7   Her orders: 1   Their patience: 1
+      Crocodiles' move: wait, F up/down
+      That crocodile has had its one shift.
+      """)
+  })
+}
+
+test "capitals, spaces, CR LF and an unfinished last line are all understood" with scenarios {
+  with_machine(() => {
+    printed = outline(creek, "  HOP   A \r,help,,Shift G L,?,look,u,Order g")
+    expect printed.count("THE DEER must step") == 2 and printed.count("didn't understand") == 1
+    expect printed.contains("""
+      The count is called off.
+      Complete routes after each move:
+        start           15 ===============
+        hop A           10 ==========
+        shift G left    12 ============
+        order G         10 ==========
       """)
   })
 }
