@@ -43,7 +43,7 @@ fn ask(edit input: io.Reader, question: Str) -> Text? {
 // The first letter is enough. Returns none if the player leaves.
 fn ask_for_seats(edit input: io.Reader) -> Seats? {
   loop {
-    line = try ask(edit input, "Which side will you play: deer, crocodiles, or both (two people)?")
+    line = try ask(edit input, story.side_question)
     lower = line.lower_ascii()
     word = lower.trim()
     if word == "quit" { return none }
@@ -58,6 +58,12 @@ fn show(game: Game) {
 }
 
 fn show_rules() { Console.print("\n{story.rules}\n") }
+
+fn show_ending(duel: Duel) {
+  show(duel.now())
+  Console.print(story.tell_result(duel.now().winner(), duel.second_chances))
+  Console.print("\n{ending.look_back(duel.history)}")
+}
 
 // Says whether anything was taken back.
 fn undo(edit duel: Duel) -> Bool {
@@ -91,7 +97,7 @@ fn ask_for_move(edit input: io.Reader, edit duel: Duel) -> Move? {
       some(:undo) => if undo(edit duel) { show(duel.now()) }
       some(:retry) => if retry(edit duel, game.turn) { show(duel.now()) }
       some(:quit) => return none
-      none => Console.print("I didn't understand that. Type help to see the rules.")
+      none => Console.print(story.not_understood)
     }
   }
 }
@@ -100,7 +106,7 @@ fn ask_for_move(edit input: io.Reader, edit duel: Duel) -> Move? {
 fn offer_second_chance(edit input: io.Reader, edit duel: Duel, loser: Player) -> Bool {
   Console.print("")
   loop {
-    match parse_command(ask(edit input, "Game over: undo, retry, quit") else return false) {
+    match parse_command(ask(edit input, story.game_over_prompt) else return false) {
       some(:undo) => if undo(edit duel) { return true }
       some(:retry) => if retry(edit duel, loser) { return true }
       some(:look) => show(duel.now())
@@ -111,7 +117,8 @@ fn offer_second_chance(edit input: io.Reader, edit duel: Duel, loser: Player) ->
   }
 }
 
-fn play_to_ending(edit input: io.Reader, edit duel: Duel, temper: Temper, edit rng: random.Rng) {
+// Plays until one side has won, or the players leave.
+fn play_out(edit input: io.Reader, edit duel: Duel, temper: Temper, edit rng: random.Rng) {
   while duel.now().winner() is none {
     if is_silent_turn(duel.now()) {
       duel.play(:wait)
@@ -127,17 +134,13 @@ fn play_to_ending(edit input: io.Reader, edit duel: Duel, temper: Temper, edit r
     Console.print(story.narrate(duel.now(), move))
     duel.play(move)
   }
-
-  show(duel.now())
-  Console.print(story.verdict(duel.now().winner()))
-  if duel.second_chances > 0 { Console.print("Second chances: {duel.second_chances}") }
-  Console.print("\n{ending.look_back(duel.history)}")
 }
 
 fn play(edit input: io.Reader, take start: Game, seats: Seats, temper: Temper) {
   var duel = Duel.new(start, seats.computer), rng = random.new(Random.bytes(8).load_le64(0))
   loop {
-    play_to_ending(edit input, edit duel, temper, edit rng)
+    play_out(edit input, edit duel, temper, edit rng)
+    show_ending(duel)
     loser = duel.beaten_person() else return
     if not offer_second_chance(edit input, edit duel, loser) { return }
   }
@@ -157,11 +160,10 @@ fn run(options: Options) {
 
   number = options.number else u32(1 + Random.below(random_numbers))
   game = deal(options.width, number, seats.favorite)
-  Console.print("This is {options.width.name} {number}, with {game.routes().size} complete routes.")
-  Console.print("With the right moves, the {seats.favorite.name} can win it.")
+  Console.print(story.introduce(game, options.width, number, seats.favorite))
   play(edit input, game, seats, options.computer)
   again = options_to_repeat(seats, options.computer, options.width, number)
-  Console.print("\nFor the same river again: {again}")
+  Console.print("\n{story.last_line(again)}")
 }
 
 fn main() -> u8 {

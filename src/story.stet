@@ -1,4 +1,6 @@
-// The words of the game: its rules, what each move looks like, and why one is refused.
+// The words of the game, from its opening to its last line. Only the drawing of the river and the
+// ending's look back have their own, in picture.stet and ending.stet.
+import ./deal { Width }
 import ./duel { Retry }
 import ./game { Game, Move, Player, Refusal }
 import ./hints { Hint }
@@ -30,6 +32,10 @@ pub const rules = """
     retry      go back to your last turn with a sure win
   """
 
+pub const side_question = "Which side will you play: deer, crocodiles, or both (two people)?"
+pub const not_understood = "I didn't understand that. Type help to see the rules."
+pub const game_over_prompt = "Game over: undo, retry, quit"
+
 const malay_numbers: List<Text> = [
   "Satu", "Dua", "Tiga", "Empat", "Lima", "Enam", "Tujuh", "Lapan", "Sembilan", "Sepuluh",
   "Sebelas", "Dua belas",
@@ -38,6 +44,13 @@ const malay_numbers: List<Text> = [
 const warning = "That isn't a sure win. Type retry to go back to one."
 
 const routes_listed = 5
+
+pub fn introduce(start: Game, width: Width, number: u32, favorite: Player) -> Text {
+  """
+    This is {width.name} {number}, with {start.routes().size} complete routes.
+    With the right moves, the {favorite.name} can win it.
+    """
+}
 
 // Tells of a move that's about to be made in this game.
 pub fn narrate(game: Game, move: Move) -> Text {
@@ -101,14 +114,16 @@ pub fn tell_hint(hint: Hint) -> Text {
   if hint.has_warning { "{line}\n{warning}" } else { line }
 }
 
+fn back_before(move: Move) -> Text { "Back to before \"{spell(move)}\"." }
+
 pub fn tell_undo(taken_back: Move?) -> Text {
   move = taken_back else return "There's no move to take back."
-  "Back to before \"{spell(move)}\"."
+  back_before(move)
 }
 
 pub fn tell_retry(retry: Retry, side: Player) -> Text {
   match retry {
-    :back_before(move) => "{tell_undo(move)} The {side.name} can win from here."
+    :back_before(move) => "{back_before(move)} The {side.name} can win from here."
     :no_need => "No need: the {side.name} can still win from here."
     :no_sure_win => "The {side.name} had no sure win to go back to."
   }
@@ -132,8 +147,15 @@ pub fn rest_of(route: Route, game: Game) -> Text {
   "{letters(route[game.counted.size..])} bank".trim_start()
 }
 
-pub table verdict(winner: Player?) -> Str {
+table verdict(winner: Player?) -> Str {
   some(:deer)       => "THE DEER WINS. Every crocodile was counted, and there never was a feast."
   some(:crocodiles) => "THE CROCODILES WIN. Kancil has nowhere to hop, and must swim for it."
   none              => "The count is called off."
 }
+
+pub fn tell_result(winner: Player?, second_chances: Size) -> Text {
+  line = verdict(winner)
+  if second_chances > 0 { "{line}\nSecond chances: {second_chances}" } else { line }
+}
+
+pub fn last_line(options: Str) -> Text { "For the same river again: {options}" }
