@@ -79,70 +79,66 @@ fn retry(edit duel: Duel, side: Player) -> Bool {
   outcome is :back_before(_)
 }
 
-// Asks until a player makes an allowed move, which may be on an earlier turn that they've gone back
-// to. Returns none if they leave.
-fn ask_for_move(edit input: io.Reader, edit duel: Duel) -> Move? {
-  show(duel.now())
+type Reply = play(Move) | went_back | left
+
+// Answers commands until this side makes an allowed move, goes back or leaves. Once the game is
+// over, it can only do the last two.
+fn ask_side(edit input: io.Reader, edit duel: Duel, side: Player) -> Reply {
   loop {
     game = duel.now()
-    match parse_command(try ask(edit input, story.prompt(game))) {
-      some(:play(move)) => {
-        refusal = game.refusal(move) else return move
-        Console.print(story.explain(refusal))
-      }
-      some(:hint) => Console.print(story.tell_hint(hint_for(game)))
-      some(:routes) => Console.print(story.list_routes(game))
+    is_over = game.winner() is not none
+    prompt: Text = if is_over { story.game_over_prompt } else { story.prompt(game) }
+    match parse_command(ask(edit input, prompt) else return :left) {
+      some(:quit) => return :left
+      some(:undo) => if undo(edit duel) { return :went_back }
+      some(:retry) => if retry(edit duel, side) { return :went_back }
       some(:look) => show(game)
       some(:help) => show_rules()
-      some(:undo) => if undo(edit duel) { show(duel.now()) }
-      some(:retry) => if retry(edit duel, game.turn) { show(duel.now()) }
-      some(:quit) => return none
+      _ if is_over => Console.print(story.explain(:game_over))
+      some(:hint) => Console.print(story.tell_hint(hint_for(game)))
+      some(:routes) => Console.print(story.list_routes(game))
+      some(:play(move)) => {
+        refusal = game.refusal(move) else return :play(move)
+        Console.print(story.explain(refusal))
+      }
       none => Console.print(story.not_understood)
     }
   }
 }
 
-// Asks the loser until they go back, which returns true, or leave.
-fn offer_second_chance(edit input: io.Reader, edit duel: Duel, loser: Player) -> Bool {
-  Console.print("")
-  loop {
-    match parse_command(ask(edit input, story.game_over_prompt) else return false) {
-      some(:undo) => if undo(edit duel) { return true }
-      some(:retry) => if retry(edit duel, loser) { return true }
-      some(:look) => show(duel.now())
-      some(:help) => show_rules()
-      some(:quit) => return false
-      some(:play(_) | :hint | :routes) | none => Console.print(story.explain(:game_over))
-    }
-  }
+fn make_move(edit duel: Duel, move: Move) {
+  Console.print(story.narrate(duel.now(), move))
+  duel.play(move)
 }
 
 // Plays until one side has won, or the players leave.
 fn play_out(edit input: io.Reader, edit duel: Duel, temper: Temper, edit rng: random.Rng) {
   while duel.now().winner() is none {
-    if is_silent_turn(duel.now()) {
+    game = duel.now()
+    if is_silent_turn(game) {
       duel.play(:wait)
-      continue
-    }
-
-    move = if duel.now().turn == duel.computer {
-      choose_move(duel.now(), temper, edit rng)
+    } else if game.turn == duel.computer {
+      make_move(edit duel, choose_move(game, temper, edit rng))
     } else {
-      ask_for_move(edit input, edit duel) else break
+      show(game)
+      match ask_side(edit input, edit duel, game.turn) {
+        :play(move) => make_move(edit duel, move)
+        :went_back => continue
+        :left => return
+      }
     }
-
-    Console.print(story.narrate(duel.now(), move))
-    duel.play(move)
   }
 }
 
+// Plays to an ending, and on to another each time that a beaten person goes back.
 fn play(edit input: io.Reader, take start: Game, seats: Seats, temper: Temper) {
   var duel = Duel.new(start, seats.computer), rng = random.new(Random.bytes(8).load_le64(0))
   loop {
     play_out(edit input, edit duel, temper, edit rng)
     show_ending(duel)
     loser = duel.beaten_person() else return
-    if not offer_second_chance(edit input, edit duel, loser) { return }
+    Console.print("")
+    if ask_side(edit input, edit duel, loser) is not :went_back { return }
   }
 }
 
