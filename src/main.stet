@@ -3,33 +3,15 @@ import cli
 import io
 import random
 import ./computer { Temper, choose_move }
-import ./deal { Width, deal }
+import ./deal { deal }
 import ./duel { Duel, is_silent_turn }
 import ./ending
 import ./game { Game, Move, Player }
 import ./hints { hint_for }
 import ./notation { parse_command }
+import ./options { Options, Seats, options_to_repeat, parse_seats }
 import ./picture
 import ./story
-
-// What the people at the terminal play. The river is dealt so that the favorite can win.
-table Seats  | favorite: Player | computer: Player? {
-  deer       | :deer            | :crocodiles
-  crocodiles | :crocodiles      | :deer
-  both       | :deer            | none
-}
-
-// A river duel. The mouse deer must step on every crocodile exactly once.
-data Options {
-  play: Seats?,             // your side, or both for two people
-  computer: Temper = :sly,  // a gentle computer doesn't look ahead
-  width: Width = :river,    // a creek has 7 crocodiles, a river 9 and a flood 12
-  number: u32?,             // deal this numbered river, and not a random one
-}
-
-Options is cli.Cli {
-  play as "--play", computer as "--computer", width as "--width", number as "--number N"
-}
 
 // Random rivers get numbers that are short enough to remember.
 const random_numbers = 9999
@@ -40,16 +22,14 @@ fn ask(edit input: io.Reader, question: Str) -> Text? {
   (try input.read_line()).utf8_lossy()
 }
 
-// The first letter is enough. Returns none if the player leaves.
+// Returns none if the player leaves.
 fn ask_for_seats(edit input: io.Reader) -> Seats? {
   loop {
     line = try ask(edit input, story.side_question)
     lower = line.lower_ascii()
     word = lower.trim()
     if word == "quit" { return none }
-    if word.is_empty() { continue }
-    if word == "crocs" { return :crocodiles }
-    if Seats.all.first_where(seats => seats.name.starts_with(word)) is some(seats) { return seats }
+    if parse_seats(word) is some(seats) { return seats }
   }
 }
 
@@ -140,13 +120,6 @@ fn play(edit input: io.Reader, take start: Game, seats: Seats, temper: Temper) {
     Console.print("")
     if ask_side(edit input, edit duel, loser) is not :went_back { return }
   }
-}
-
-// The options that give the same river, side and opponent. A computer is sly without being told.
-fn options_to_repeat(seats: Seats, temper: Temper, width: Width, number: u32) -> Text {
-  options = "--play {seats.name} --width {width.name} --number {number}"
-  has_gentle_computer = seats.computer is not none and temper == :gentle
-  if has_gentle_computer { "{options} --computer gentle" } else { options }
 }
 
 fn run(options: Options) {
