@@ -1,8 +1,8 @@
 // The computer's moves, when it takes a side.
 import random
 import ./game { Game, Move }
-import ./lookahead { Style, careful_moves, has_hope, no_win_without_hope, routes_need_no_order }
-import ./rules { deer_wins, is_careful, is_hopeful, is_legal, wastes_an_order }
+import ./lookahead { careful_moves, has_hope, no_win_without_hope, routes_need_no_order }
+import ./rules { Style, deer_wins, is_careful, is_hopeful, is_legal, wastes_an_order }
 import ./strategy { best_move }
 
 // A sly computer plays `best_move`, unless it can afford to bluff. A gentle one doesn't look ahead.

@@ -2,9 +2,9 @@
 import random
 import ./game { Game, Player }
 import ./lookahead { deer_can_force_win }
-import ./river { River, Side, Spot, is_complete_route }
+import ./river { River, Side, Spot }
 import ./routes { Route }
-import ./rules { deer_wins }
+import ./rules { deer_wins, is_complete_route }
 
 pub table Width | rows: Side | columns: Side | crocodiles: Size | patience: Size | orders: Size {
   creek         | 3          | 4             | 7                | 2              | 1

@@ -5,7 +5,10 @@ import ./game { Game, Move, Player }
 import ./hints { hint_for }
 import ./history { History }
 import ./lookahead { boldness_loses_nothing, deer_can_force_win, no_win_without_hope }
-import ./rules { is_careful, is_hopeful, is_legal, is_sure_win, is_typed, moves_left }
+import ./rules {
+  is_legal, is_sure_win, is_typed, is_worth_retrying, might_play, moves_left, went_back,
+  wins_by_hints,
+}
 
 pub type Duel {
   pub readonly history: History,   // It only has the moves that stand.
@@ -104,19 +107,4 @@ fn Duel.go_back(edit self, index: Size) -> Move {
   @history.go_back(index)
   @second_chances += 1
   move
-}
-
-// The duel is exactly as it was before that move, except that it has had one more second chance.
-spec fn went_back(from: Duel, to: Duel, move: Move) -> Bool {
-  at = to.history.moves.size
-  at < from.history.moves.size
-    and move == from.history.moves[at]
-    and to.history.moves == from.history.moves[..at]
-    and to.history.positions == from.history.positions[..at + 1]
-    and to.computer == from.computer
-    and to.second_chances == from.second_chances + 1
-}
-
-spec fn is_worth_retrying(game: Game, side: Player, computer: Player?) -> Bool {
-  game.turn == side and is_typed(game, computer) and is_sure_win(game, side, computer)
 }

@@ -1,10 +1,10 @@
 // The rules of the duel. Every move by a person or by the computer goes through `Game.play`.
-import ./river {
-  Crocodile, Direction, River, Spot, count_is_honest, has_no_repeats, is_complete_route, is_walk,
-  max_crocodiles,
+import ./river { Crocodile, Direction, River, Spot, count_is_honest, max_crocodiles }
+import ./routes { Route, all_routes, find_route }
+import ./rules {
+  has_no_repeats, is_complete_route, is_legal, is_one_space, is_walk, moves_left, next_turn,
+  survives,
 }
-import ./routes { Route, all_routes, find_route, survives }
-import ./rules { is_legal, is_one_space, moves_left, next_turn }
 
 pub type Player = deer | crocodiles
 
@@ -125,6 +125,8 @@ fn Game.order_refusal(self, crocodile: Crocodile) -> Refusal? {
 fn Game.shift_refusal(self, crocodile: Crocodile, direction: Direction) -> Refusal? {
   if @patience == 0 { return :no_patience }
   if @shifted.has(crocodile) { return :already_shifted }
+
+  // If they could dodge from under her feet, she'd lose most rivers however well she played.
   if @river.is_in_reach(@counted, crocodile) { return :watched }
   to = @river.beside(@river.spots[crocodile], direction) else return :no_room
   if @river.is_open_water(to) { none } else { :no_room }

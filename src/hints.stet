@@ -1,8 +1,8 @@
 // What a player who types `hint` is told.
 import ./game { Game, Move, Player }
 import ./lookahead { careful_moves, no_win_without_hope }
-import ./routes { Route, survives }
-import ./rules { deer_wins, is_careful, is_hopeful, is_sure_win, wastes_an_order }
+import ./routes { Route }
+import ./rules { deer_wins, is_careful, is_hopeful, is_sure_win, survives, wastes_an_order }
 import ./strategy { best_move, hopeful_move, winning_moves }
 
 pub data Hint {

@@ -3,13 +3,10 @@ part proofs/lookahead
 
 import ./game { Game, Move }
 import ./river { Crocodile }
-import ./routes { Route, survives }
-import ./rules { deer_wins, has_a_route, is_careful, is_hopeful, is_legal, moves_left, suits }
-
-// A careful deer only hops where a route is left, as her hints must. A bold one also hops where
-// none is, and brings one back with a later order. That wins some games that care can't, so the
-// crocodiles are only sure of a win if it beats a bold deer.
-pub type Style = careful | bold
+import ./routes { Route }
+import ./rules {
+  Style, deer_wins, has_a_route, is_careful, is_hopeful, is_legal, moves_left, suits, survives,
+}
 
 // Returns the allowed moves, less the hops that leave no complete route.
 pub fn careful_moves(game: Game) -> List<Move> {

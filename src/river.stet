@@ -1,4 +1,5 @@
 // Where the crocodiles lie, and which hops that allows. Row 0 is beside the near bank.
+import ./rules { has_no_repeats }
 
 pub const max_crocodiles = 12
 const max_side = 5
@@ -72,35 +73,6 @@ pub fn River.is_in_reach(self, path: [Crocodile], crocodile: Crocodile) -> Bool 
 // Says whether the deer is one hop from the far bank, after stepping on those in `path`.
 pub fn River.is_bank_in_reach(self, path: [Crocodile]) -> Bool {
   path.last() is some(last) and @spots[last].row == @rows - 1
-}
-
-// The terms below say what a route is. They're only for claims, and share no code with the game.
-
-pub spec fn touch(a: Spot, b: Spot) -> Bool {
-  -1 <= a.row - b.row <= 1 and -1 <= a.column - b.column <= 1
-}
-
-pub spec fn has_no_repeats(path: [Crocodile]) -> Bool {
-  every i in 0..path.size {
-    every j in 0..i { path[i] != path[j] }
-  }
-}
-
-// A walk leaves the near bank and goes from back to touching back, never the same one twice.
-pub spec fn is_walk(river: River, path: [Crocodile]) -> Bool {
-  path.size <= river.spots.size
-    and (every crocodile in path { crocodile < river.spots.size })
-    and has_no_repeats(path)
-    and (path.size == 0 or river.spots[path[0]].row == 0)
-    and every i in 1..path.size { touch(river.spots[path[i - 1]], river.spots[path[i]]) }
-}
-
-// A complete route is a walk over all of the crocodiles that ends beside the far bank.
-pub spec fn is_complete_route(river: River, route: [Crocodile]) -> Bool {
-  is_walk(river, route)
-    and route.size == river.spots.size
-    and route.last() is some(last)
-    and river.spots[last].row == river.rows - 1
 }
 
 // With no repeats, a path can't be longer than the line of crocodiles, and if it's as long, it

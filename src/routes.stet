@@ -1,14 +1,8 @@
 // Finds the complete routes that survive on a river, given the crocodiles counted so far.
-import ./river { Crocodile, River, is_complete_route, is_walk }
+import ./river { Crocodile, River }
+import ./rules { is_walk, survives }
 
 pub type Route = List<Crocodile>
-
-// A route survives if it's complete, and begins with the hops that the deer has already made.
-pub spec fn survives(river: River, counted: [Crocodile], route: [Crocodile]) -> Bool {
-  is_complete_route(river, route)
-    and counted.size <= route.size
-    and every i in 0..counted.size { route[i] == counted[i] }
-}
 
 fn can_count_next(river: River, counted: [Crocodile], next: Crocodile) -> Bool {
   river.is_in_reach(counted, next) and not counted.has(next)

@@ -4,8 +4,10 @@ import ./game { Game, Move }
 import ./lookahead {
   boldness_loses_nothing, careful_moves, has_hope, hope_lasts, is_winning, no_win_without_hope,
 }
-import ./routes { Route, survives }
-import ./rules { deer_wins, has_a_route, is_careful, is_hopeful, is_legal, wastes_an_order }
+import ./routes { Route }
+import ./rules {
+  deer_wins, has_a_route, is_careful, is_hopeful, is_legal, survives, wastes_an_order,
+}
 
 // Picks one move for whoever's turn it is.
 // Returns none if the game is over, or if no route is left and no order can bring one back.
@@ -175,8 +177,9 @@ fn best_for_crocodiles(game: Game, moves: [Move]) -> Move? {
     .min_by(move => game.after(move).routes().size)
 }
 
-// A sure win comes first. Without one, they may still beat a careful deer, such as the computer's.
-// Waiting is listed first. If a shift wins too, it makes the livelier game.
+// A move that beats even a bold deer comes first, since that's a sure win whoever plays her.
+// Failing that, they take one that beats a careful deer, which is only a sure win against the
+// computer. Waiting is listed first. If a shift wins too, it makes the livelier game.
 fn win_for_crocodiles(game: Game, moves: [Move]) -> Move? {
   proved require game.turn == :crocodiles and not game.has_crossed
   proved require every move: Move { moves.has(move) == is_legal(game, move) }

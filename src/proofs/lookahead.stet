@@ -1,5 +1,23 @@
-// Why the look-ahead's two shortcuts don't change its answer, and why hope always leads to a hint.
+// Facts about winning and hope, which the look-ahead and its callers rely on.
+// - `enough_orders_win` and `no_win_without_hope` justify the look-ahead's two shortcuts.
+//   `orders_undo_shifts` and `hops_make_no_hope` are steps toward them.
+// - `boldness_loses_nothing` lets the crocodiles and `retry` skip the slower search for a bold
+//   deer.
+// - `hope_lasts` is why a deer with hope always has a best move, and a hint.
+// - `routes_need_no_order` is why the gentle computer's deer always has a move too.
 part of lookahead
+
+// A deer with a route, and an order for each shift to come, can't be stopped.
+proof fn enough_orders_win(game: Game, style: Style) {
+  require game.orders >= game.patience, has_a_route(game)
+  claim deer_wins(game, style)
+
+  prove every route: Route {
+    if survives(game.river, game.counted, route) { deer_wins(game, style) }
+  } by {
+    orders_undo_shifts(game, route, style)
+  }
+}
 
 // She follows the route, and answers each shift by ordering that crocodile straight back.
 proof fn orders_undo_shifts(game: Game, route: Route, style: Style) {
@@ -83,17 +101,6 @@ pub proof fn boldness_loses_nothing(game: Game) {
   }
 }
 
-proof fn enough_orders_win(game: Game, style: Style) {
-  require game.orders >= game.patience, has_a_route(game)
-  claim deer_wins(game, style)
-
-  prove every route: Route {
-    if survives(game.river, game.counted, route) { deer_wins(game, style) }
-  } by {
-    orders_undo_shifts(game, route, style)
-  }
-}
-
 // A deer with hope has a careful move that keeps it, and no careful move makes hope out of none.
 pub proof fn hope_lasts(game: Game) {
   require game.turn == :deer, not game.has_crossed
@@ -122,6 +129,8 @@ pub proof fn hope_lasts(game: Game) {
   }
 }
 
+// While a route survives, she can follow it by a hop or by going ashore. So the gentle computer's
+// deer, who gives no order then, still has a careful move to make.
 pub proof fn routes_need_no_order(game: Game) {
   require game.turn == :deer, not game.has_crossed
   claim if has_a_route(game) {
@@ -141,6 +150,7 @@ pub proof fn routes_need_no_order(game: Game) {
   }
 }
 
+// The move that follows this route. It's only a step in these proofs, and no claim relies on it.
 spec fn next_step(game: Game, route: Route) -> Move {
   if game.counted.size < route.size { :hop(route[game.counted.size]) } else { :hop_ashore }
 }
