@@ -1,7 +1,7 @@
 import ./deal { Width, deal }
 import ./game { Player }
 import ./hints { hint_for }
-import ./sketches { game_on, hop, order, random_game, shift }
+import ./sketches { bend, game_on, hop, order, random_game, shift }
 
 test "the computer always has an allowed move" (seed: u16, temper: Temper) {
   var game = random_game(seed, 0), rng = random.new(seed)
@@ -36,7 +36,7 @@ test "whoever is the favorite beats the computer by following hints, or by best 
 
 test "even a gentle deer gives the order that saves her" {
   var rng = random.new(1)
-  game = game_on(".DE .C. AB.", [hop("A"), shift("D", :left)])
+  game = game_on(bend, [hop("A"), shift("D", :left)])
   expect choose_move(game, each(Temper.all), edit rng) == order("D")
 }
 

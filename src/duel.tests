@@ -2,19 +2,11 @@ import random
 import ./computer { Temper, choose_move }
 import ./deal { deal }
 import ./hints { hint_for }
-import ./sketches { game_on, hop, order, shift }
-
-const bend = ".DE .C. AB."
-
-fn played(take start: Game, computer: Player?, moves: [Move]) -> Duel {
-  var duel = Duel.new(start, computer)
-  for move in moves { duel.play(move) }
-  duel
-}
+import ./sketches { bend, game_on, hop, order, played, shift }
 
 test "two people undo one move at a time, and get each position back" {
   moves = [hop("A"), shift("D", :left), order("D"), hop("B"), :wait]
-  var duel = played(game_on(bend), none, moves)
+  var duel = played(game_on(bend), moves)
   for index, move in reverse moves {
     expect duel.undo() == move
     expect duel.now() == game_on(bend, moves[..index])
@@ -25,22 +17,22 @@ test "two people undo one move at a time, and get each position back" {
 
 test "undo takes the computer's moves back with the typed move before them" {
   moves = [hop("A"), shift("D", :left), order("D"), hop("B")]
-  var crocodiles = played(game_on(bend), :deer, moves)
+  var crocodiles = played(game_on(bend), moves, computer: :deer)
   expect crocodiles.undo() == shift("D", :left) and crocodiles.history.moves == [hop("A")]
   expect crocodiles.undo() is none and crocodiles.history.moves == [hop("A")]
 
-  var deer = played(game_on(bend), :crocodiles, moves[..2])
+  var deer = played(game_on(bend), moves[..2], computer: :crocodiles)
   expect deer.undo() == hop("A") and deer.now() == game_on(bend)
 }
 
 test "a silent turn isn't a move to take back" {
-  var duel = played(game_on(bend, patience: 0), none, [hop("A"), :wait])
+  var duel = played(game_on(bend, patience: 0), [hop("A"), :wait])
   expect duel.undo() == hop("A") and duel.second_chances == 1
 }
 
 test "retry goes back past every turn without a sure win, and counts once" {
   moves = [hop("A"), :wait, hop("C"), :wait, hop("D")]
-  var duel = played(game_on(bend, orders: 2), :crocodiles, moves + [:wait])
+  var duel = played(game_on(bend, orders: 2), moves + [:wait], computer: :crocodiles)
   expect duel.retry(:deer) == :back_before(hop("C")) and duel.history.moves == moves[..2]
   expect duel.retry(:deer) == :no_need and duel.history.moves == moves[..2]
   expect duel.second_chances == 1
@@ -48,20 +40,20 @@ test "retry goes back past every turn without a sure win, and counts once" {
 
 test "an order that kept the sure win stands, if the hop after it lost it" {
   moves = [hop("A"), shift("D", :left), order("D"), hop("C"), :wait]
-  var duel = played(game_on(bend, patience: 1), none, moves)
+  var duel = played(game_on(bend, patience: 1), moves)
   expect duel.retry(:deer) == :back_before(hop("C")) and duel.history.moves == moves[..3]
 }
 
 // After "G down", she can only win by hopping where no route is left, and giving her order later.
 test "a win that needs a bold deer isn't sure for her, and only a person could take it" {
   computer = each(none, some(Player.deer))
-  duel = played(game_on("...G .EF. ABCD"), computer, [hop("D"), shift("G", :down)])
+  duel = played(game_on("...G .EF. ABCD"), [hop("D"), shift("G", :down)], computer)
   expect not duel.has_sure_win(duel.now(), :deer)
   expect duel.has_sure_win(duel.now(), :crocodiles) == (computer == :deer)
 }
 
 test "a side that never had a sure win stays where it is" {
-  var duel = played(game_on(bend, patience: 1, orders: 0), none, [hop("A"), :wait, hop("C"), :wait])
+  var duel = played(game_on(bend, patience: 1, orders: 0), [hop("A"), :wait, hop("C"), :wait])
   expect duel.retry(:deer) == :no_sure_win
   expect duel.history.moves.size == 4 and duel.second_chances == 0
 }

@@ -3,16 +3,11 @@ import ./computer { choose_move }
 import ./game { Move }
 import ./hints { hint_for }
 import ./lookahead { deer_can_force_win }
-import ./sketches { game_on, hop, order, random_game, shift }
-
-fn played(moves: [Move]) -> History {
-  var history = History.new(game_on(".DE .C. AB."))
-  for move in moves { history.play(move) }
-  history
-}
+import ./sketches { bend, game_on, hop, order, played, random_game, shift }
 
 test "shows the hop that lost the last route, though the game went on" {
-  expect look_back(played([hop("A"), :wait, hop("C"), :wait, hop("B"), :wait])) == """
+  duel = played(game_on(bend), [hop("A"), :wait, hop("C"), :wait, hop("B"), :wait])
+  expect look_back(duel.history) == """
     Complete routes after each move:
       start            4 ====
       hop A            2 ==
@@ -36,24 +31,24 @@ test "shows the hop that lost the last route, though the game went on" {
 }
 
 test "blames a shift, and names the order that would have undone it" {
-  text = look_back(played([hop("A"), shift("D", :left), hop("B")]))
+  text = look_back(played(game_on(bend), [hop("A"), shift("D", :left), hop("B")]).history)
   expect text.contains("when the crocodiles chose \"shift D left\"")
   expect text.ends_with("there was a way back, beginning with \"order D\".")
 }
 
 test "blames a hop, and names the order that would have mended it on her next turn" {
-  var history = History.new(game_on(".EFG ..CD .AB."))
-  for move in [hop("A"), shift("D", :down), hop("C"), :wait, hop("F")] { history.play(move) }
-  text = look_back(history)
+  moves = [hop("A"), shift("D", :down), hop("C"), :wait, hop("F")]
+  text = look_back(played(game_on(".EFG ..CD .AB."), moves).history)
   expect text.contains("when the deer chose \"hop C\"")
   expect text.ends_with("there was a way back, beginning with \"order D\".")
 }
 
 test "a loss that was mended isn't the last" {
   mended = [hop("A"), shift("D", :left), order("D")]
-  expect played(mended).fatal_move() is none
-  expect look_back(played(mended)).ends_with("survive:\n  B C D E bank\n  B C E D bank")
-  expect played(mended + [hop("C")]).fatal_move() == 3
+  history = played(game_on(bend), mended).history
+  expect history.fatal_move() is none
+  expect look_back(history).ends_with("survive:\n  B C D E bank\n  B C E D bank")
+  expect played(game_on(bend), mended + [hop("C")]).history.fatal_move() == 3
 }
 
 test "a long bar is scaled, and a single route still shows" {
@@ -67,14 +62,14 @@ test "a bar is only scaled when the longest wouldn't fit" {
 }
 
 test "the largest count sets the scale, even if a shift made it" {
-  var history = History.new(game_on("..GH .EF. ABCD"))
-  for move in [hop("A"), shift("D", :up)] { history.play(move) }
+  history = played(game_on("..GH .EF. ABCD"), [hop("A"), shift("D", :up)]).history
   expect chart(history, none).lines().map(line => line.count("=")) == [11, 4, 30]
 }
 
 test "a crossing ends with the chart, since no route was lost and none is left to list" {
   moves = ["A", "B", "C", "D", "E"].flat_map(letter => [hop(letter), :wait]) + [:hop_ashore]
-  expect look_back(played(moves)).ends_with("\n  hop E            1 =\n  bank             1 =")
+  text = look_back(played(game_on(bend), moves).history)
+  expect text.ends_with("\n  hop E            1 =\n  bank             1 =")
 }
 
 test "the chart has each move's count, and marks the last fall to none" (seed: u16, length: u8) {
@@ -131,7 +126,7 @@ fn check_ways_back(history: History, offered: Move?) {
 }
 
 test "wherever a game stops, the ending names her first best move since the last route" {
-  check_ways_back(History.new(game_on(each(".DE .C. AB.", "DEF .BC A.."))), none)
+  check_ways_back(History.new(game_on(each(bend, "DEF .BC A.."))), none)
 }
 
 // The order to name when no route survives, chosen by README.md's three steps.

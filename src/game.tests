@@ -1,6 +1,4 @@
-import ./sketches { game_on, hop, order, path, shift, sketch }
-
-const bend = ".DE .C. AB."
+import ./sketches { bend, game_on, hop, order, path, shift, sketch }
 
 test "a game can't start on a river with no complete route" {
   expect Game.start(sketch("B . A"), 2, 1) is none

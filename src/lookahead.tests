@@ -1,6 +1,4 @@
-import ./sketches { game_on, hop, random_game, shift }
-
-const bend = ".DE .C. AB."
+import ./sketches { bend, game_on, hop, random_game, shift }
 
 test "one shift wins this river for the crocodiles, unless she has an order to undo it" {
   style = each(Style.all)

@@ -1,7 +1,7 @@
-import ./sketches { game_on, hop, random_game, shift }
+import ./sketches { bend, game_on, hop, random_game, shift }
 
 test "shows counted backs, the deer, and the place of a crocodile that's out of line" {
-  game = game_on(".DE .C. AB.", [hop("A"), shift("D", :left), hop("B")])
+  game = game_on(bend, [hop("A"), shift("D", :left), hop("B")])
   expect draw(game) == """
     #### far bank ##########
 

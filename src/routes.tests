@@ -1,6 +1,6 @@
 import random
 import ./river { Spot }
-import ./sketches { path, sketch }
+import ./sketches { path, random_river, sketch }
 
 test "lists each route once, and narrows them as the deer hops" {
   river = sketch("CD AB")
@@ -38,10 +38,9 @@ fn crosses(spots: [Spot], last_row: Int) -> Bool {
 }
 
 test "agrees with trying every order" (seed: u16) {
-  var rng = random.new(seed), water = List<Spot>()
-  for cell in 0..9 { water.push(Spot { row: cell / 3, column: cell % 3 }) }
+  var rng = random.new(seed)
   size = rng.between(1, 6)
-  river = River.of(3, 3, rng.sample(water, size)) else panic("the spots are all different")
+  river = random_river(3, 3, size, edit rng)
 
   expected = orders(path("ABCDEF")[..size])
     .filter(order => crosses(order.map(crocodile => river.spots[crocodile]), 2))

@@ -1,8 +1,6 @@
 import ./notation { Command, parse_command }
 import ./river { Direction }
-import ./sketches { game_on, hop, order, random_game, shift }
-
-const bend = ".DE .C. AB."
+import ./sketches { bend, game_on, hop, order, random_game, shift }
 
 // Returns what a player gets by typing each thing that the prompt offers.
 fn offers(game: Game) -> List<Command?> {

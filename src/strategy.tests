@@ -1,9 +1,7 @@
 import ./deal { deal }
 import ./game { Player }
 import ./lookahead { deer_can_force_win }
-import ./sketches { game_on, hop, order, random_game, shift }
-
-const bend = ".DE .C. AB."
+import ./sketches { bend, game_on, hop, order, random_game, shift }
 
 test "the deer passes over a hop that would leave a crocodile behind" {
   expect best_move(game_on("..D ..C AB.", patience: 0)) == hop("A")
