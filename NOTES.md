@@ -29,15 +29,10 @@ These are about the moves that stand, and not those that `undo` or `retry` has t
 
 ## Other rules that a player would notice
 **Dealing**
-- With two people, the river favors the deer. So a number gives a different river to a person who
-  plays the crocodiles against the computer.
 - Numbers go from 0 to 4294967295, and two numbers may give the same river.
+- A number gives a different river to a person who plays the crocodiles against the computer.
 
 **Turns**
-- A crocodile's place in line is the spot where it began.
-- The routes that survive are those on the river as it lies now, so an order or a shift can bring
-  some back.
-- The game goes on when no route is left, until she can't move.
 - She may give several orders in one turn, and she hasn't lost while she can give one.
 - If the crocodiles have no shift to make, their turn passes without a word.
 - A refused or misunderstood line doesn't cost the turn. An empty line draws the river again.
@@ -47,7 +42,6 @@ These are about the moves that stand, and not those that `undo` or `retry` has t
 **Hints and the computer**
 - A hint's moves go on one line, spelled and ordered as in the prompt, with "or" before the last and
   commas between the others.
-- When only an order can bring a route back, the hint offers no hop.
 - The gentle computer's deer only gives an order when no route survives, and then picks at random
   among those that lead back to one. So she may spend two where one would do.
 
