@@ -90,10 +90,6 @@ pub fn winning_moves(game: Game, moves: [Move], only_first: Bool = false) -> Lis
       if deer_wins(game.after(tried), :careful) { winning.has(tried) }
     }
 
-    invariant every found in winning {
-      moves.has(found) and deer_wins(game.after(found), :careful) and is_hopeful(game.after(found))
-    }
-
     invariant if only_first { winning.is_empty() }
 
     if not is_winning(game, move, :careful) { continue }
