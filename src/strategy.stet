@@ -58,10 +58,6 @@ fn best_for_deer(game: Game, moves: [Move]) -> Move? {
 
   proof no_win_without_hope(game, :careful)
   preferred = by_preference(game, moves)
-  prove every move: Move {
-    if move is :order(_) and is_legal(game, move) { preferred.has(move) }
-  }
-
   winning_moves(game, preferred, only_first: true).first() else hopeful_move(game, moves)
 }
 
@@ -114,10 +110,6 @@ pub fn hopeful_move(game: Game, moves: [Move]) -> Move? {
 
   proof hope_lasts(game)
   preferred = by_preference(game, moves)
-  prove every move: Move {
-    if move is :order(_) and is_legal(game, move) { preferred.has(move) }
-  }
-
   prove every move in preferred {
     if has_a_route(game.after(move)) { is_hopeful(game.after(move)) }
   }
@@ -128,8 +120,12 @@ pub fn hopeful_move(game: Game, moves: [Move]) -> Move? {
 // While a route survives, she goes by the prompt, which lists hops first and so saves her orders.
 // With none left she only has orders, and prefers those that bring a route back by themselves.
 fn by_preference(game: Game, moves: [Move]) -> List<Move> {
-  proved require every move in moves { is_careful(game, move) }
-  claim every move: Move { result.has(move) == moves.has(move) }
+  proved require every move: Move { moves.has(move) == is_careful(game, move) }
+  claim every move: Move { result.has(move) == is_careful(game, move) }
+  claim every move: Move {
+    if move is :order(_) and is_legal(game, move) { result.has(move) }
+  }
+
   claim if not has_a_route(game) {
     every at, move in result {
       if has_a_route(game.after(move)) {
